@@ -1,0 +1,102 @@
+// Collects zones' histories, and writes the table.
+part of packedzones
+
+// A change can be up to about a billion years from 1970, since a column's numbers have 56 bits.
+pub const earliest_change = -(1 << 55)
+pub const latest_change = (1 << 55) - 1
+
+// The last two have the position of the change in the list that was given.
+pub type InvalidZone = duplicate_name | out_of_range(Int) | out_of_order(Int)
+
+InvalidZone is Shown {
+  fn text(self) -> Text {
+    match self {
+      :duplicate_name => "the table already has a zone of this name"
+      :out_of_range(index) => "change {index} is over a billion years from 1970"
+      :out_of_order(index) => "change {index} isn't later than the one before it"
+    }
+  }
+}
+
+pub type Builder {
+  // These three give each value a number, which is its position.
+  abbreviations: Map<Text, Int>,
+  offsets: Map<StoredOffset, Int>,
+  histories: Map<History, Int>,
+  zone_histories: Map<Text, Int>,
+}
+
+// The label is twice the abbreviation's number, plus 1 for daylight saving time.
+data StoredOffset { seconds: Int, label: Int }
+
+pub fn Builder.new() -> Builder {
+  Builder { abbreviations: Map(), offsets: Map(), histories: Map(), zone_histories: Map() }
+}
+
+// Adds a zone, which has the offset `initial` until its first change, and keeps its last offset for
+// good. Each change has to be later than the one before.
+pub fn Builder.add(edit self, name: Str, initial: Offset, changes: [Change]) fails InvalidZone {
+  if @zone_histories.has(name) { fail :duplicate_name }
+  for index, change in changes {
+    if not (earliest_change <= change.at <= latest_change) { fail :out_of_range(index) }
+    if index > 0 and change.at <= changes[index - 1].at { fail :out_of_order(index) }
+  }
+
+  var history = History { initial: @offset_number(initial), marks: [] }
+  for change in changes {
+    history.marks.push(Mark { at: change.at, offset: @offset_number(change.offset) })
+  }
+
+  count = @histories.size
+  @zone_histories[name] = @histories.get_or_insert(history, count)
+}
+
+fn Builder.offset_number(edit self, offset: Offset) -> Int {
+  abbreviation_count = @abbreviations.size
+  abbreviation = @abbreviations.get_or_insert(offset.abbreviation, abbreviation_count)
+  stored = StoredOffset { seconds: offset.seconds, label: 2 * abbreviation + Int(offset.is_dst) }
+  count = @offsets.size
+  @offsets.get_or_insert(stored, count)
+}
+
+// Returns the table of the zones that have been added. The same calls always give the same bytes.
+pub fn Builder.build(self) -> List<u8> {
+  var out = copy signature.bytes
+  texts.put(edit out, @abbreviations.keys())
+  @put_names(edit out)
+
+  var packer = Packer.new(), bounds: List<Int> = [0]
+  for history, _ in @histories {
+    packer.add(history)
+    bounds.push(packer.rows.size)
+  }
+
+  columns.put(edit out, bounds)
+  columns.put(edit out, @histories.map((history, _) => history.initial))
+  columns.put(edit out, @offsets.map((offset, _) => offset.seconds))
+  columns.put(edit out, @offsets.map((offset, _) => offset.label))
+  packer.put(edit out)
+  out.put_le32(crc.crc32(0, out))
+  out
+}
+
+fn Builder.put_names(self, edit out: List<u8>) {
+  var zones = @zone_histories.entry_list()
+  zones.sort_with((a, b) => split_name(a.key) < split_name(b.key))
+
+  var areas = List<Text>(), places = List<Text>(), bounds = List<Int>()
+  for row, zone in zones {
+    (area, place) = split_name(zone.key)
+    if row == 0 or areas[areas.size - 1] != area {
+      areas.push(area)
+      bounds.push(row)
+    }
+
+    places.push(place)
+  }
+
+  texts.put(edit out, areas)
+  texts.put(edit out, places)
+  columns.put(edit out, bounds + [zones.size])
+  columns.put(edit out, zones.map(zone => zone.value))
+}

@@ -1,0 +1,66 @@
+const winter = Offset { seconds: 3600, abbreviation: "CET" }
+const summer = Offset { seconds: 7200, is_dst: true, abbreviation: "CEST" }
+
+fn packed(initial: Offset, changes: [Change]) -> List<u8> {
+  var builder = Builder.new()
+  builder.add("Test/Zone", initial, changes)
+  builder.build()
+}
+
+test "a change takes effect at its own second" {
+  changes = [Change { at: 100, offset: summer }, Change { at: 9000, offset: winter }]
+  bytes = packed(winter, changes)
+  table = Table.open(bytes)
+  zone = try table.zone("Test/Zone")
+  expect zone.offset_at(99) == winter and zone.offset_at(100) == summer
+  expect zone.to_local(8999) == 16_199 and zone.to_local(9000) == 12_600
+  expect zone.next_change(99) == changes[0] and zone.next_change(100) == changes[1]
+  expect zone.next_change(9000) is none
+}
+
+test "zones are found by their exact names" {
+  names = ["", "UTC", "/", "/UTC", "A/", "A/B", "A/é", "A/B/C"]
+  var builder = Builder.new()
+  for index, name in reverse names { builder.add(name, Offset { seconds: i32(index) }, []) }
+  bytes = builder.build()
+  table = Table.open(bytes)
+  expect table.names() == names.map(name => "{name}")
+  for index, name in names { expect (try table.zone(name)).to_local(0) == index }
+  expect ["utc", "A", "B", "A/C", "A/B/", "B/B"].all(name => table.zone(name) is none)
+}
+
+test "a table can be empty" {
+  bytes = Builder.new().build()
+  table = Table.open(bytes)
+  expect table.names().is_empty() and table.zone("") is none
+}
+
+test "a zone that's refused leaves no trace" {
+  var builder = Builder.new()
+  builder.add("A", winter, [])
+  before = builder.build()
+  expect builder.add("A", summer, []) fails :duplicate_name
+  expect builder.add("B", summer, changes_at([1, 2, 2])) fails :out_of_order(2)
+  expect builder.add("B", summer, changes_at([2, 1])) fails :out_of_order(1)
+  expect builder.add("B", summer, changes_at([earliest_change - 1])) fails :out_of_range(0)
+  expect builder.add("B", summer, changes_at([0, latest_change + 1])) fails :out_of_range(1)
+  expect builder.build() == before
+}
+
+fn changes_at(times: [Int]) -> List<Change> { times.map(at => Change { at, offset: summer }) }
+
+test "a table that's cut short or has a flipped bit is refused" {
+  bytes = packed(winter, changes_at([1, 2, 3]))
+  for at in 0..bytes.size {
+    expected: InvalidTable = if at < 4 { :not_a_table } else { :bad_checksum }
+    expect refusal(bytes[..at]) == expected
+    var damaged = copy bytes
+    damaged[at] ^= u8(1) << (at % 8)
+    expect refusal(damaged) == expected
+  }
+}
+
+fn refusal(bytes: [u8]) -> InvalidTable? {
+  _ = Table.open(bytes) catch problem { return problem }
+  none
+}
