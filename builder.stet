@@ -71,9 +71,15 @@ pub fn Builder.build(self) -> List<u8> {
     bounds.push(packer.rows.size)
   }
 
+  seconds = @offsets.map((offset, _) => offset.seconds)
   columns.put(edit out, bounds)
   columns.put(edit out, @histories.map((history, _) => history.initial))
-  columns.put(edit out, @offsets.map((offset, _) => offset.seconds))
+  columns.put(edit out, @histories.map((history, _) => history.least_by(offset => seconds[offset])))
+  columns.put(
+    edit out,
+    @histories.map((history, _) => history.least_by(offset => -seconds[offset])),
+  )
+  columns.put(edit out, seconds)
   columns.put(edit out, @offsets.map((offset, _) => offset.label))
   packer.put(edit out)
   out.put_le32(crc.crc32(0, out))

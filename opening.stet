@@ -34,6 +34,8 @@ fn read_table(bytes: [u8]) -> Table? {
     zone_histories: try columns.read(bytes, edit at),
     history_bounds: try columns.read(bytes, edit at),
     initial_offsets: try columns.read(bytes, edit at),
+    lowest_offsets: try columns.read(bytes, edit at),
+    highest_offsets: try columns.read(bytes, edit at),
     offset_seconds: try columns.read(bytes, edit at),
     offset_labels: try columns.read(bytes, edit at),
     stretches: try stretches.read(bytes, edit at),

@@ -23,6 +23,16 @@ pub data Offset { seconds: i32, is_dst: Bool = false, abbreviation: Str = "" }
 // From the universal time `at` on, the zone has this offset.
 pub data Change { at: Int, offset: Offset }
 
+// When a zone's clocks showed a local time, as universal times.
+pub type Instants =
+  | once(Int)
+  | twice(Int, Int)  // The earlier is first.
+  | skipped(Int)     // They never showed it. This is the change that first took them past it.
+  | many(Repeats)    // Only an invented history does this. `Zone.each_instant` gives them all.
+
+// A local time that happened three times or more.
+pub data Repeats { first: Int, last: Int, count: Int }
+
 // A view of a table's bytes, which it borrows. FORMAT.md describes these fields.
 pub type Table {
   abbreviations: Texts,
@@ -32,13 +42,22 @@ pub type Table {
   zone_histories: Column,
   history_bounds: Column,
   initial_offsets: Column,
+  lowest_offsets: Column,
+  highest_offsets: Column,
   offset_seconds: Column,
   offset_labels: Column,
   stretches: Stretches,
 }
 
 // One zone of a table. Find it once, and keep it for any number of queries.
-pub type Zone { table: read Table, first_stretch: Int, end_stretch: Int, initial_offset: Int }
+pub type Zone {
+  table: read Table,
+  first_stretch: Int,
+  end_stretch: Int,
+  initial_offset: Int,
+  lowest_seconds: i32,
+  highest_seconds: i32,
+}
 
 // Returns the zone that has exactly this name.
 pub fn Table.zone(self, name: Str) -> Zone? {
@@ -69,7 +88,46 @@ pub fn Zone.offset_at(self, universal: Time) -> Offset {
 
 // Returns what the zone's clocks show at a universal time.
 pub fn Zone.to_local(self, universal: Time) -> Int {
-  universal + @table.offset_seconds.get(@period_at(universal).offset)
+  universal + @table.seconds(@period_at(universal).offset)
+}
+
+// Returns the universal times at which the zone's clocks show a local time.
+pub fn Zone.to_universal(self, local: Time) -> Instants {
+  var first = 0, last = 0, count = 0
+  jump = @scan(local, instant => {
+    if count == 0 { first = instant }
+    last = instant
+    count += 1
+  })
+
+  match count {
+    0 => :skipped(jump else panic("clocks that never show a time have to jump over it"))
+    1 => :once(first)
+    2 => :twice(first, last)
+    else => :many(Repeats { first, last, count })
+  }
+}
+
+// Calls `visit` with each universal time at which the clocks show a local time, earliest first.
+pub fn Zone.each_instant(self, local: Time, visit: fn(Int)) { _ = @scan(local, visit) }
+
+// Does the same, and returns the first change that leaves the clocks past the local time, if it saw
+// one. Only the periods that are within the zone's range of offsets from that time can show it, and
+// there's usually just one.
+inline fn Zone.scan(self, local: Time, visit: fn(Int)) -> Int? {
+  var start = local - @highest_seconds, jump: Int? = none
+  loop {
+    period = @period_at(start)
+    instant = local - @table.seconds(period.offset)
+    if instant < start {
+      if jump is none { jump = start }
+    } else if instant < period.end {
+      visit(instant)
+    }
+
+    if period.end > local - @lowest_seconds { return jump }
+    start = period.end
+  }
 }
 
 // Returns the first change that's later than a universal time, or none if there are no more.
@@ -89,17 +147,21 @@ fn Table.history(self, row: Int) -> Zone {
     first_stretch: @history_bounds.get(row),
     end_stretch: @history_bounds.get(row + 1),
     initial_offset: @initial_offsets.get(row),
+    lowest_seconds: @seconds(@lowest_offsets.get(row)),
+    highest_seconds: @seconds(@highest_offsets.get(row)),
   }
 }
 
 fn Table.offset(self, number: Int) -> Offset {
   label = @offset_labels.get(number)
   Offset {
-    seconds: i32(@offset_seconds.get(number)),
+    seconds: @seconds(number),
     is_dst: label & 1 == 1,
     abbreviation: @abbreviations.get(label >> 1),
   }
 }
+
+inline fn Table.seconds(self, offset: Int) -> i32 { i32(@offset_seconds.get(offset)) }
 
 // Splits a name after its last slash, so that an area such as "Europe/" is stored only once.
 fn split_name(name: Str) -> (Str, Str) {

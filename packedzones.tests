@@ -18,6 +18,37 @@ test "a change takes effect at its own second" {
   expect zone.next_change(9000) is none
 }
 
+test "local times that were skipped or repeated" {
+  bytes = packed(winter, [Change { at: 0, offset: summer }, Change { at: 50_000, offset: winter }])
+  table = Table.open(bytes)
+  zone = try table.zone("Test/Zone")
+  expect zone.to_universal(3599) == :once(-1)
+  expect zone.to_universal(3600) == :skipped(0) and zone.to_universal(7199) == :skipped(0)
+  expect zone.to_universal(7200) == :once(0)
+  expect zone.to_universal(53_599) == :once(46_399)
+  expect zone.to_universal(53_600) == :twice(46_400, 50_000)
+  expect zone.to_universal(57_199) == :twice(49_999, 53_599)
+  expect zone.to_universal(57_200) == :once(53_600)
+}
+
+test "a time that's jumped over and then shown after all isn't skipped" {
+  bytes = packed(winter, [Change { at: 0, offset: summer }, Change { at: 10, offset: winter }])
+  table = Table.open(bytes)
+  zone = try table.zone("Test/Zone")
+  expect zone.to_universal(3609) == :skipped(0) and zone.to_universal(3610) == :once(10)
+}
+
+test "a local time can happen more than twice" {
+  changes = [1, 2, 3].map(n => Change { at: 10 * n, offset: Offset { seconds: i32(-10 * n) } })
+  bytes = packed(Offset { seconds: 0 }, changes)
+  table = Table.open(bytes)
+  zone = try table.zone("Test/Zone")
+  expect zone.to_universal(5) == :many(Repeats { first: 5, last: 35, count: 4 })
+  var instants = List<Int>()
+  zone.each_instant(5, instant => instants.push(instant))
+  expect instants == [5, 15, 25, 35]
+}
+
 test "zones are found by their exact names" {
   names = ["", "UTC", "/", "/UTC", "A/", "A/B", "A/é", "A/B/C"]
   var builder = Builder.new()

@@ -7,3 +7,13 @@ pub data History { initial: Int, marks: List<Mark> }
 pub fn History.offset_before(self, index: Int) -> Int {
   if index == 0 { @initial } else { @marks[index - 1].offset }
 }
+
+// Returns whichever of the history's offsets has the smallest key.
+pub fn History.least_by(self, key: fn(Int) -> Int) -> Int {
+  var least = @initial
+  for mark in @marks {
+    if key(mark.offset) < key(least) { least = mark.offset }
+  }
+
+  least
+}

@@ -1,5 +1,5 @@
 // A slow and obvious version of a zone, and a check that a table agrees with it.
-import packedzones { Builder, Change, Offset, Table, Zone }
+import packedzones { Builder, Change, Instants, Offset, Repeats, Table, Zone }
 
 pub data Plain { initial: Offset, changes: List<Change> }
 
@@ -9,6 +9,32 @@ pub fn Plain.offset_at(self, universal: Int) -> Offset {
 
 pub fn Plain.next_change(self, after: Int) -> Change? {
   @changes.first_where(change => change.at > after)
+}
+
+// Tries the local time with the offset of every period.
+pub fn Plain.instants(self, local: Int) -> List<Int> {
+  var instants = List<Int>(), offset = @initial, start = Int.min_value()
+  for change in @changes {
+    if start <= local - offset.seconds < change.at { instants.push(local - offset.seconds) }
+    (offset, start) = (change.offset, change.at)
+  }
+
+  if start <= local - offset.seconds { instants.push(local - offset.seconds) }
+  instants
+}
+
+pub fn Plain.to_universal(self, local: Int) -> Instants {
+  instants = @instants(local)
+  match instants {
+    [] => {
+      jump = @changes.first_where(change => change.at + change.offset.seconds > local)
+      :skipped(jump?.at else panic("the clocks never reach this time"))
+    }
+    [only] => :once(only)
+    [earlier, later] => :twice(earlier, later)
+    else =>
+      :many(Repeats { first: instants[0], last: instants[instants.size - 1], count: instants.size })
+  }
 }
 
 pub fn packed(zones: [Plain]) -> List<u8> {
@@ -23,11 +49,21 @@ pub fn expect_agreement(zones: [Plain]) {
   table = Table.open(bytes)
   for index, plain in zones {
     zone = table.zone("zone {index}") else panic("a zone is missing")
-    for time in [-(1 << 62), 0, 1 << 62] { expect_agreement_at(zone, plain, time) }
+    for time in [-(1 << 62), 0, 1 << 62] {
+      expect_agreement_at(zone, plain, time)
+      expect_agreement_on_local(zone, plain, time)
+    }
+
     for at, change in plain.changes {
       later = plain.changes.get(at + 1)?.at else (change.at + 40_000_000)
       for time in [change.at - 1, change.at, change.at + 1, change.at + (later - change.at) / 2] {
         expect_agreement_at(zone, plain, time)
+      }
+
+      // These are the edges of the local times that the change skips or repeats.
+      for offset in [plain.offset_at(change.at - 1), change.offset] {
+        expect_agreement_on_local(zone, plain, change.at + offset.seconds - 1)
+        expect_agreement_on_local(zone, plain, change.at + offset.seconds)
       }
     }
   }
@@ -38,4 +74,11 @@ fn expect_agreement_at(zone: Zone, plain: Plain, time: Int) {
   expect zone.offset_at(time) == offset
   expect zone.to_local(time) == time + offset.seconds
   expect zone.next_change(time) == plain.next_change(time)
+}
+
+fn expect_agreement_on_local(zone: Zone, plain: Plain, local: Int) {
+  expect zone.to_universal(local) == plain.to_universal(local)
+  var instants = List<Int>()
+  zone.each_instant(local, instant => instants.push(instant))
+  expect instants == plain.instants(local)
 }
