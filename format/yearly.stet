@@ -1,0 +1,100 @@
+// A time that comes around once a year, such as 01:00 UTC on the last Sunday of October.
+//
+// Years here start on March 1, so that the leap day comes last and a date is a fixed number of days
+// into its year. That leaves no need for months: October's last Sunday is the first Sunday on or
+// after day 238, and February's is the first on or after day -7 of the next year. Times are in UTC,
+// since moving a rule to another offset only changes its day, weekday and second.
+
+must not panic
+
+pub const day_seconds = 86_400
+
+// The length of the average Gregorian year, in seconds.
+pub const mean_year = 31_556_952
+
+// Weekdays and leap years repeat after this many years.
+pub const cycle_years = 400
+
+// A yearly time is never this much later than whole mean years from an earlier one would put it.
+pub const max_drift = 9 * day_seconds
+
+// This covers the time of any change that a table can hold.
+pub type Year = Int where -(1 << 31) <= it <= 1 << 31
+
+pub type YearsOn = Int where -4 <= it < 4
+pub type Day = Int where -1024 <= it < 1024
+pub type Second = Int where 0 <= it < 1 << 17
+
+// Sunday is 0, and 7 is `any_weekday`.
+pub type Weekday = Int where 0 <= it <= 7
+pub const any_weekday = 7
+
+// In year Y, this is `second` seconds into the first `weekday` that's at least `day` days after
+// March 1 of the year Y + `years_on`.
+pub data Yearly { years_on: YearsOn, day: Day, weekday: Weekday, second: Second }
+
+// Returns the universal time at which it comes in a year.
+pub inline fn Yearly.in_year(self, year: Year) -> Int {
+  spec earliest = march_first(year + @years_on) + @day
+  spec chosen = (result - @second) / day_seconds
+
+  claim result == chosen * day_seconds + @second
+  claim if @weekday == any_weekday {
+    chosen == earliest
+  } else {
+    earliest <= chosen < earliest + 7 and weekday_of(chosen) == @weekday
+  }
+
+  day = march_first(year + @years_on) + @day
+  wait = if @weekday == any_weekday { 0 } else { (@weekday - day - 4).floor_mod(7) }
+  (day + wait) * day_seconds + @second
+}
+
+// Returns the year that a time is in, or the one beside it if the time is near March 1.
+pub inline fn year_near(time: Int) -> Year {
+  require -(1 << 55) <= time <= 1 << 55
+
+  (time - march_first(0) * day_seconds).floor_div(mean_year)
+}
+
+// Returns the number of days from 1970-01-01 to March 1 of a year.
+pub inline fn march_first(year: Int) -> Int {
+  require -(1 << 32) <= year <= 1 << 32
+
+  // Starting whole cycles earlier makes the year positive, so the divisions round down.
+  cycles = 1 << 24
+  years = year + cycles * cycle_years
+  365 * years + years / 4 - years / 100 + years / 400 - cycles * 146_097 - 719_468
+}
+
+// 1970-01-01 was a Thursday.
+pub fn weekday_of(day: Int) -> Weekday { (day.floor_mod(7) + 4) % 7 }
+
+// Returns the fields as one number of 34 bits.
+pub fn Yearly.code(self) -> Int {
+  (@years_on + 4) << 31 | (@day + 1024) << 20 | @weekday << 17 | @second
+}
+
+pub inline fn Yearly.from_code(code: Int) -> Yearly {
+  Yearly {
+    years_on: ((code >> 31) & 7) - 4,
+    day: ((code >> 20) & 2047) - 1024,
+    weekday: (code >> 17) & 7,
+    second: code & ((1 << 17) - 1),
+  }
+}
+
+pub proof fn code_reads_back(yearly: Yearly) { claim Yearly.from_code(yearly.code()) == yearly }
+
+// One date and the length of every year fix all the others.
+pub proof fn years_are_gregorian(year: Year) {
+  spec is_leap = year % 4 == 0 and (year % 100 != 0 or year % 400 == 0)
+
+  claim march_first(1970) == 31 + 28
+  claim march_first(year) - march_first(year - 1) == if is_leap { 366 } else { 365 }
+}
+
+// A query relies on this to skip whole years without passing the change that it's looking for.
+pub proof fn drift_is_bounded(yearly: Yearly, first: Year, later: Year) {
+  claim yearly.in_year(later) <= yearly.in_year(first) + (later - first) * mean_year + max_drift
+}
