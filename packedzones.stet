@@ -9,6 +9,7 @@ part builder, opening
 
 import crc
 import ./format/columns { Column }
+import ./format/period { Period, forever }
 import ./format/stretches { Stretches }
 import ./format/texts { Texts }
 import ./packing/history { History, Mark }
@@ -133,11 +134,11 @@ inline fn Zone.scan(self, local: Time, visit: fn(Int)) -> Int? {
 // Returns the first change that's later than a universal time, or none if there are no more.
 pub fn Zone.next_change(self, after: Time) -> Change? {
   period = @period_at(after)
-  if period.end == stretches.forever { return none }
+  if period.end == forever { return none }
   Change { at: period.end, offset: @table.offset(period.next_offset) }
 }
 
-inline fn Zone.period_at(self, universal: Int) -> stretches.Period {
+inline fn Zone.period_at(self, universal: Int) -> Period {
   @table.stretches.period_at(@first_stretch, @end_stretch, @initial_offset, universal)
 }
 

@@ -1,20 +1,19 @@
 // A history is cut into stretches. Each gives its first change in full, so that a query can find it
-// by a binary search, and points to a body that gives the rest. The body is a short list of steps.
+// by a binary search, and points to a body that gives the rest. The body is a short list of steps,
+// or a rule.
 import leb128
 import ./columns { Column }
+import ./period { Period, forever }
+import ./rules { Clause, Rules, Run }
 import ./steps { Cursor }
 
-// The low bits of a stretch's body hold its size. This also bounds the work of a query.
+// A body is stored as one number. Its low bits are how many steps or clauses it has, which also
+// bounds the work of a query. Then comes a bit that's set for a rule, and then where it starts.
 const size_bits = 5
-pub const max_body_size = (1 << size_bits) - 1
+const rule_bit = 1 << size_bits
+pub const max_body_size = rule_bit - 1
 
-// The end of the period that follows a zone's last change.
-pub const forever = Int.max_value()
-
-// The number of the offset that's in force, the time at which it ends, and the one that follows.
-pub data Period { offset: Int, end: Int, next_offset: Int }
-
-pub type Body = listed(Listed)
+pub type Body = listed(Listed) | run(Run)
 
 // `size` steps, from the byte at `position`. A first step that goes back goes to `previous_offset`.
 pub data Listed { position: Int, size: Int, previous_offset: Int }
@@ -25,22 +24,28 @@ pub type Stretches {
   starts: Column,
   offsets: Column,
   bodies: Column,
-  extras: Column,
+  extras: Column,  // A list's previous offset, or a run's count.
+  rules: Rules,
   step_bytes: [u8],
 }
 
-pub fn put(edit out: List<u8>, rows: [Stretch], step_bytes: [u8]) {
+pub fn put(edit out: List<u8>, rows: [Stretch], clauses: [Clause], step_bytes: [u8]) {
   var bodies = List<Int>(), extras = List<Int>()
   for row in rows {
-    :listed(list) = row.body
-    bodies.push(list.position << size_bits | list.size)
-    extras.push(list.previous_offset)
+    (body, extra) = match row.body {
+      :listed(list) => (list.position << (size_bits + 1) | list.size, list.previous_offset)
+      :run(run) => (run.row << (size_bits + 1) | rule_bit | run.per_year, run.count)
+    }
+
+    bodies.push(body)
+    extras.push(extra)
   }
 
   columns.put(edit out, rows.map(row => row.start))
   columns.put(edit out, rows.map(row => row.offset))
   columns.put(edit out, bodies)
   columns.put(edit out, extras)
+  rules.put(edit out, clauses)
   leb128.put(edit out, u64(step_bytes.size))
   out.extend(step_bytes)
   out.grow_by(steps.reach, 0)
@@ -50,24 +55,32 @@ pub fn put(edit out: List<u8>, rows: [Stretch], step_bytes: [u8]) {
 pub fn read(bytes: [u8], edit at: Int) -> Stretches? {
   from bytes
 
-  starts = try columns.read(bytes, edit at)
-  offsets = try columns.read(bytes, edit at)
-  bodies = try columns.read(bytes, edit at)
-  extras = try columns.read(bytes, edit at)
-  size = try Size.of(try leb128.read(bytes, edit at))
-  step_bytes = try bytes.slice(at, at + size + steps.reach)
-  at += step_bytes.size
-  Stretches { starts, offsets, bodies, extras, step_bytes }
+  Stretches {
+    starts: try columns.read(bytes, edit at),
+    offsets: try columns.read(bytes, edit at),
+    bodies: try columns.read(bytes, edit at),
+    extras: try columns.read(bytes, edit at),
+    rules: try rules.read(bytes, edit at),
+    step_bytes: try read_step_bytes(bytes, edit at),
+  }
 }
 
-inline fn Stretches.get(self, row: Int) -> Stretch {
-  body = @bodies.get(row)
-  position = body >> size_bits
-  size = body & max_body_size
-  Stretch {
-    start: @starts.get(row),
-    offset: @offsets.get(row),
-    body: :listed(Listed { position, size, previous_offset: @extras.get(row) }),
+fn read_step_bytes(bytes: [u8], edit at: Int) -> [u8]? {
+  from bytes
+
+  size = try Size.of(try leb128.read(bytes, edit at))
+  start = at
+  at += size + steps.reach
+  bytes.slice(start, at)
+}
+
+inline fn Stretches.body(self, row: Int) -> Body {
+  code = @bodies.get(row)
+  (place, size, extra) = (code >> (size_bits + 1), code & max_body_size, @extras.get(row))
+  if code & rule_bit == 0 {
+    :listed(Listed { position: place, size, previous_offset: extra })
+  } else {
+    :run(Run { row: place, per_year: size, count: extra })
   }
 }
 
@@ -76,9 +89,17 @@ pub inline fn Stretches.period_at(self, first: Int, end: Int, initial: Int, time
   if first == end or time < @starts.get(first) { return @period_before(first, end, initial) }
 
   row = @starts.find_last_up_to(first, end, time)
-  stretch = @get(row)
-  :listed(list) = stretch.body
-  var cursor = list.cursor(stretch)
+  period = match @body(row) {
+    :listed(list) => @listed_period_at(row, list, time)
+    :run(run) => @rules.period_at(run, @starts.get(row), time)
+  }
+
+  if period.end == forever { @period_before(row + 1, end, period.offset) } else { period }
+}
+
+// Returns the period that holds a time, as if the list's last change were the zone's last.
+inline fn Stretches.listed_period_at(self, row: Int, list: Listed, time: Int) -> Period {
+  var cursor = @cursor(row, list)
   for _ in 0..list.size {
     next = cursor.after_step(@step_bytes)
     if next.time > time {
@@ -88,20 +109,20 @@ pub inline fn Stretches.period_at(self, first: Int, end: Int, initial: Int, time
     cursor = next
   }
 
-  @period_before(row + 1, end, cursor.offset)
+  Period.endless(cursor.offset)
 }
 
 // Returns the period that ends where a stretch starts, if the history has that stretch.
 inline fn Stretches.period_before(self, row: Int, end: Int, offset: Int) -> Period {
-  if row == end { return Period { offset, end: forever, next_offset: offset } }
+  if row == end { return Period.endless(offset) }
   Period { offset, end: @starts.get(row), next_offset: @offsets.get(row) }
 }
 
-inline fn Listed.cursor(self, stretch: Stretch) -> Cursor {
+inline fn Stretches.cursor(self, row: Int, list: Listed) -> Cursor {
   Cursor {
-    time: stretch.start,
-    offset: stretch.offset,
-    previous_offset: @previous_offset,
-    position: @position,
+    time: @starts.get(row),
+    offset: @offsets.get(row),
+    previous_offset: list.previous_offset,
+    position: list.position,
   }
 }

@@ -1,17 +1,15 @@
 // Spots runs of changes that follow a rule. A search proposes the rule, and a small proved check
 // decides how many changes it may replace.
+import ../format/rules { Clause }
 import ../format/stretches { max_body_size }
-import ../format/yearly { Day, Year, Yearly, YearsOn, any_weekday, day_seconds }
+import ../format/yearly { Year, Yearly, any_weekday, day_seconds }
 import ./history { Mark }
 
-// One of the changes that a rule makes every year.
-pub data Clause { time: Yearly, offset: Int }
-
 // The first `count` marks are the rule's clauses in turn, from the year of the first mark on.
-pub data Run { rule: List<Clause>, count: Size }
+pub data Found { rule: List<Clause>, count: Size }
 
 // Returns the longest run that was found at the start of the marks, if any is worth storing.
-pub fn find(marks: [Mark]) -> Run? {
+pub fn find(marks: [Mark]) -> Found? {
   require not marks.is_empty()
 
   claim if result is some(run) {
@@ -19,14 +17,14 @@ pub fn find(marks: [Mark]) -> Run? {
       and every index in 0..run.count { is_reproduced(run.rule, marks, index) }
   }
 
-  var best: Run? = none
+  var best: Found? = none
   for per_year in 1..=max_body_size {
     if per_year >= marks.size or marks[per_year].at - marks[0].at > 371 * day_seconds { break }
     shortest = max(shortest_run(per_year), (best?.count else 0) + 1)
     if not repeats_yearly(marks, per_year, shortest) { continue }
     rule = propose(marks, per_year)
     count = count_reproduced(rule, marks)
-    if count >= shortest { best = Run { rule, count } }
+    if count >= shortest { best = Found { rule, count } }
   }
 
   best
