@@ -1,4 +1,4 @@
-// Finds the parts of a table in its bytes.
+// Finds the parts of a table in its bytes, and checks all that the queries take for granted.
 part of packedzones
 
 // The last character is the format's version.
@@ -16,7 +16,8 @@ InvalidTable is Shown {
   }
 }
 
-// Returns a view of the bytes that `Builder.build` wrote.
+// Returns a view of the bytes that `Builder.build` wrote. It reads the whole table once to check
+// it, so keep the result.
 pub fn Table.open(bytes: [u8]) -> Table fails InvalidTable {
   if not bytes.starts_with(signature) { fail :not_a_table }
   contents = bytes[..bytes.size - 4]
@@ -41,5 +42,65 @@ fn read_table(bytes: [u8]) -> Table? {
     stretches: try stretches.read(bytes, edit at),
   }
 
-  if at == bytes.size { table } else { none }
+  is_sound = at == bytes.size
+    and table.has_sound_names()
+    and table.has_sound_offsets(bytes.size)
+    and table.has_sound_histories()
+
+  if is_sound { table } else { none }
+}
+
+// Whether `zone` can find every name, and each has a history.
+fn Table.has_sound_names(self) -> Bool {
+  if not @area_bounds.holds_bounds(@areas.count(), @places.count()) { return false }
+  if not @areas.is_sorted(0, @areas.count()) { return false }
+  for area in 0..@areas.count() {
+    (start, end) = (@area_bounds.get(area), @area_bounds.get(area + 1))
+    if split_name(@areas.get(area)).1 != "" or not @places.is_sorted(start, end) { return false }
+    for row in start..end {
+      if @places.get(row).has('/') { return false }
+    }
+  }
+
+  @zone_histories.size == @places.count() and @zone_histories.holds_indexes(@initial_offsets.size)
+}
+
+fn Table.has_sound_offsets(self, table_size: Size) -> Bool {
+  // Offsets all differ, so each takes at least a bit. A larger count would only keep these loops
+  // busy, perhaps for years.
+  count = @offset_seconds.size
+  if count > 8 * table_size or @offset_labels.size != count { return false }
+  for row in 0..count {
+    if i32.of(@offset_seconds.get(row)) is none { return false }
+  }
+
+  @offset_labels.holds_indexes(2 * @abbreviations.count())
+}
+
+fn Table.has_sound_histories(self) -> Bool {
+  count = @initial_offsets.size
+  offset_count = @offset_seconds.size
+  has_sound_rows = count <= @places.count()
+    and @history_bounds.holds_bounds(count, @stretches.count())
+    and @lowest_offsets.size == count
+    and @lowest_offsets.holds_indexes(offset_count)
+    and @highest_offsets.size == count
+    and @highest_offsets.holds_indexes(offset_count)
+
+  if not has_sound_rows { return false }
+  for row in 0..count {
+    zone = @history(row)
+    is_sound = zone.allows(zone.initial_offset)
+      and @stretches.is_sound(zone.first_stretch, zone.end_stretch, offset => zone.allows(offset))
+
+    if not is_sound { return false }
+  }
+
+  true
+}
+
+// Whether an offset exists, and is within the range that `to_universal` searches.
+fn Zone.allows(self, offset: Int) -> Bool {
+  0 <= offset < @table.offset_seconds.size
+    and @lowest_seconds <= @table.seconds(offset) <= @highest_seconds
 }

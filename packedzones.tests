@@ -95,3 +95,16 @@ fn refusal(bytes: [u8]) -> InvalidTable? {
   _ = Table.open(bytes) catch problem { return problem }
   none
 }
+
+test "a table with an offset that's too large is refused" {
+  var builder = Builder.new()
+  builder.add("A", winter, [])
+  builder.offsets[StoredOffset { seconds: 1 << 31, label: 0 }] = 1
+  expect refusal(builder.build()) == :malformed
+}
+
+test "a table with a name that couldn't be found is refused" {
+  var bytes = packed(winter, []).replace("Zone", "Z/ne")
+  bytes.store_le32(bytes.size - 4, crc.crc32(0, bytes[..bytes.size - 4]))
+  expect refusal(bytes) == :malformed
+}

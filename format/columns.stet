@@ -61,6 +61,25 @@ pub inline fn Column.get(self, row: Int) -> Int {
   @smallest + Int((@bytes.load_le64(bit >> 3) >> (bit & 7)) & @mask)
 }
 
+// Whether every number is the position of one of `count` things.
+pub fn Column.holds_indexes(self, count: Int) -> Bool {
+  for row in 0..@size {
+    if not (0 <= @get(row) < count) { return false }
+  }
+
+  true
+}
+
+// Whether the numbers cut 0..`total` into `count` ranges, each from one row's number to the next's.
+pub fn Column.holds_bounds(self, count: Int, total: Int) -> Bool {
+  if @size != count + 1 or @get(0) != 0 or @get(count) != total { return false }
+  for row in 0..count {
+    if @get(row) > @get(row + 1) { return false }
+  }
+
+  true
+}
+
 // Returns the last row of start..end whose number is at most `limit`. Those rows have to be sorted,
 // and the first of them has to qualify.
 pub inline fn Column.find_last_up_to(self, start: Int, end: Int, limit: Int) -> Int {

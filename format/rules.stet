@@ -1,8 +1,8 @@
 // A rule is the changes that come around every year, as neighboring rows of two columns. It has no
 // years of its own, so any zones that have followed it can share it.
-import ./columns { Column }
+import ./columns { Column, Value }
 import ./period { Period }
-import ./yearly { Yearly, max_drift, mean_year }
+import ./yearly { Year, Yearly, cycle_years, max_drift, mean_year }
 
 // One of the changes that a rule makes every year.
 pub data Clause { time: Yearly, offset: Int }
@@ -23,6 +23,38 @@ pub fn read(bytes: [u8], edit at: Int) -> Rules? {
   from bytes
 
   Rules { times: try columns.read(bytes, edit at), offsets: try columns.read(bytes, edit at) }
+}
+
+// Returns the time of a run's last change, or none unless it starts with the given change, all of
+// its offsets are allowed, and its changes are in order and in range.
+pub fn Rules.checked_end(
+  self,
+  run: Run,
+  start: Value,
+  offset: Int,
+  allows: fn(Int) -> Bool,
+) -> Int? {
+  if run.per_year < 1 or run.count < 1 or run.row < 0 { return none }
+  if run.row + run.per_year > min(@times.size, @offsets.size) { return none }
+  if @change_time(run, start, 0) != start or @offsets.get(run.row) != offset { return none }
+  for row in run.row..run.row + run.per_year {
+    if not allows(@offsets.get(row)) { return none }
+  }
+
+  // Changes that are in order for one cycle of the calendar are in order for good.
+  var previous: Int = start
+  for index in 1..min(run.count, cycle_years * run.per_year + 1) {
+    time = try @change_time(run, start, index)
+    if time <= previous { return none }
+    previous = time
+  }
+
+  @change_time(run, start, run.count - 1)
+}
+
+fn Rules.change_time(self, run: Run, start: Value, index: Int) -> Value? {
+  year = try Year.of(yearly.year_near(start) + index / run.per_year)
+  Value.of(Yearly.from_code(@times.get(run.row + index % run.per_year)).in_year(year))
 }
 
 // Returns the period that holds a time, as if the run's last change were the zone's last.

@@ -2,7 +2,7 @@
 // by a binary search, and points to a body that gives the rest. The body is a short list of steps,
 // or a rule.
 import leb128
-import ./columns { Column }
+import ./columns { Column, Value }
 import ./period { Period, forever }
 import ./rules { Clause, Rules, Run }
 import ./steps { Cursor }
@@ -51,11 +51,12 @@ pub fn put(edit out: List<u8>, rows: [Stretch], clauses: [Clause], step_bytes: [
   out.grow_by(steps.reach, 0)
 }
 
-// Finds the stretches that start at `at`, and moves `at` past them.
+// Finds the stretches that start at `at`, and moves `at` past them. A history has to pass
+// `is_sound` before it's queried.
 pub fn read(bytes: [u8], edit at: Int) -> Stretches? {
   from bytes
 
-  Stretches {
+  stretches = Stretches {
     starts: try columns.read(bytes, edit at),
     offsets: try columns.read(bytes, edit at),
     bodies: try columns.read(bytes, edit at),
@@ -63,6 +64,9 @@ pub fn read(bytes: [u8], edit at: Int) -> Stretches? {
     rules: try rules.read(bytes, edit at),
     step_bytes: try read_step_bytes(bytes, edit at),
   }
+
+  sizes = [stretches.offsets.size, stretches.bodies.size, stretches.extras.size]
+  if sizes.all(size => size == stretches.count()) { stretches } else { none }
 }
 
 fn read_step_bytes(bytes: [u8], edit at: Int) -> [u8]? {
@@ -72,6 +76,40 @@ fn read_step_bytes(bytes: [u8], edit at: Int) -> [u8]? {
   start = at
   at += size + steps.reach
   bytes.slice(start, at)
+}
+
+pub fn Stretches.count(self) -> Size { @starts.size }
+
+// Whether the stretches first..end can be read, have only allowed offsets, and give changes that
+// are in order and in range.
+pub fn Stretches.is_sound(self, first: Int, end: Int, allows: fn(Int) -> Bool) -> Bool {
+  var previous_end = Int.min_value()
+  for row in first..end {
+    start = Value.of(@starts.get(row)) else return false
+    if start <= previous_end or not allows(@offsets.get(row)) { return false }
+    last_time = match @body(row) {
+      :listed(list) => @checked_end(row, list, allows)
+      :run(run) => @rules.checked_end(run, start, @offsets.get(row), allows)
+    }
+
+    previous_end = last_time else return false
+  }
+
+  true
+}
+
+// Returns the time of a list's last change, or none if it isn't sound.
+fn Stretches.checked_end(self, row: Int, list: Listed, allows: fn(Int) -> Bool) -> Int? {
+  var cursor = @cursor(row, list)
+  for _ in 0..list.size {
+    if not cursor.can_step(@step_bytes) { return none }
+    next = cursor.after_step(@step_bytes)
+    if next.time <= cursor.time or Value.of(next.time) is none { return none }
+    if not allows(next.offset) { return none }
+    cursor = next
+  }
+
+  cursor.time
 }
 
 inline fn Stretches.body(self, row: Int) -> Body {

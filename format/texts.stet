@@ -36,6 +36,15 @@ pub fn Texts.count(self) -> Int { @bounds.size - 1 }
 
 pub inline fn Texts.get(self, row: Int) -> Str { @text[@bounds.get(row)..@bounds.get(row + 1)] }
 
+// Whether each text of start..end comes after the one before it.
+pub fn Texts.is_sorted(self, start: Int, end: Int) -> Bool {
+  for row in start + 1..end {
+    if @get(row - 1) >= @get(row) { return false }
+  }
+
+  true
+}
+
 // Returns the row of start..end that holds a text. Those rows have to be sorted.
 pub fn Texts.find(self, start: Int, end: Int, wanted: Str) -> Int? {
   var low = start, high = end

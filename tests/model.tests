@@ -43,28 +43,32 @@ pub fn packed(zones: [Plain]) -> List<u8> {
   builder.build()
 }
 
-// Packs the zones into one table, and asks each about the times around and between its changes.
+// Packs the zones into one table, and checks each of them.
 pub fn expect_agreement(zones: [Plain]) {
   bytes = packed(zones)
   table = Table.open(bytes)
   for index, plain in zones {
-    zone = table.zone("zone {index}") else panic("a zone is missing")
-    for time in [-(1 << 62), 0, 1 << 62] {
+    expect_agreement_with(table.zone("zone {index}") else panic("a zone is missing"), plain)
+  }
+}
+
+// Asks about the times around and between the changes.
+pub fn expect_agreement_with(zone: Zone, plain: Plain) {
+  for time in [-(1 << 62), 0, 1 << 62] {
+    expect_agreement_at(zone, plain, time)
+    expect_agreement_on_local(zone, plain, time)
+  }
+
+  for at, change in plain.changes {
+    later = plain.changes.get(at + 1)?.at else (change.at + 40_000_000)
+    for time in [change.at - 1, change.at, change.at + 1, change.at + (later - change.at) / 2] {
       expect_agreement_at(zone, plain, time)
-      expect_agreement_on_local(zone, plain, time)
     }
 
-    for at, change in plain.changes {
-      later = plain.changes.get(at + 1)?.at else (change.at + 40_000_000)
-      for time in [change.at - 1, change.at, change.at + 1, change.at + (later - change.at) / 2] {
-        expect_agreement_at(zone, plain, time)
-      }
-
-      // These are the edges of the local times that the change skips or repeats.
-      for offset in [plain.offset_at(change.at - 1), change.offset] {
-        expect_agreement_on_local(zone, plain, change.at + offset.seconds - 1)
-        expect_agreement_on_local(zone, plain, change.at + offset.seconds)
-      }
+    // These are the edges of the local times that the change skips or repeats.
+    for offset in [plain.offset_at(change.at - 1), change.offset] {
+      expect_agreement_on_local(zone, plain, change.at + offset.seconds - 1)
+      expect_agreement_on_local(zone, plain, change.at + offset.seconds)
     }
   }
 }
