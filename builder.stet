@@ -60,7 +60,36 @@ fn Builder.offset_number(edit self, offset: Offset) -> Int {
 }
 
 // Returns the table of the zones that have been added. The same calls always give the same bytes.
+// It reads each zone back first, so that a bug here is a panic and not a wrong clock on a device.
 pub fn Builder.build(self) -> List<u8> {
+  bytes = @write()
+  if not @reads_back(bytes) {
+    panic("the table doesn't give back the histories that were added")
+  }
+
+  bytes
+}
+
+// Whether every zone has exactly its own changes, and none before, between or after them.
+fn Builder.reads_back(self, bytes: [u8]) -> Bool {
+  table = Table.open(bytes) catch _ { return false }
+  histories = @histories.keys()
+  for name, row in @zone_histories {
+    zone = table.zone(name) else return false
+    var time = earliest_change - 1, offset = histories[row].initial
+    for mark in histories[row].marks {
+      period = Period { offset, end: mark.at, next_offset: mark.offset }
+      if zone.period_at(time) != period { return false }
+      (time, offset) = (mark.at, mark.offset)
+    }
+
+    if zone.period_at(time) != Period.endless(offset) { return false }
+  }
+
+  true
+}
+
+fn Builder.write(self) -> List<u8> {
   var out = copy signature.bytes
   texts.put(edit out, @abbreviations.keys())
   @put_names(edit out)

@@ -100,11 +100,21 @@ test "a table with an offset that's too large is refused" {
   var builder = Builder.new()
   builder.add("A", winter, [])
   builder.offsets[StoredOffset { seconds: 1 << 31, label: 0 }] = 1
-  expect refusal(builder.build()) == :malformed
+  expect refusal(builder.write()) == :malformed
 }
 
 test "a table with a name that couldn't be found is refused" {
   var bytes = packed(winter, []).replace("Zone", "Z/ne")
   bytes.store_le32(bytes.size - 4, crc.crc32(0, bytes[..bytes.size - 4]))
   expect refusal(bytes) == :malformed
+}
+
+test "the builder's own check notices a table of any other history" {
+  var builder = Builder.new()
+  builder.add("Test/Zone", winter, changes_at([1, 2, 3]))
+  expect builder.reads_back(packed(winter, changes_at([1, 2, 3])))
+  wrong: List<Int> = each([1, 2], [2, 3], [1, 2, 4], [0, 1, 2, 3], [1, 2, 3, 4])
+  expect not builder.reads_back(packed(winter, changes_at(wrong)))
+  expect not builder.reads_back(packed(summer, changes_at([1, 2, 3])))
+  expect not builder.reads_back(Builder.new().build()) and not builder.reads_back([])
 }
