@@ -89,18 +89,17 @@ fn Table.has_sound_histories(self) -> Bool {
 
   if not has_sound_rows { return false }
   for row in 0..count {
-    zone = @history(row)
-    is_sound = zone.allows(zone.initial_offset)
-      and @stretches.is_sound(zone.first_stretch, zone.end_stretch, offset => zone.allows(offset))
-
-    if not is_sound { return false }
+    (first, end) = (@history_bounds.get(row), @history_bounds.get(row + 1))
+    if not @allows(row, @initial_offsets.get(row)) { return false }
+    if not @stretches.is_sound(first, end, offset => @allows(row, offset)) { return false }
   }
 
   true
 }
 
-// Whether an offset exists, and is within the range that `to_universal` searches.
-fn Zone.allows(self, offset: Int) -> Bool {
-  0 <= offset < @table.offset_seconds.size
-    and @lowest_seconds <= @table.seconds(offset) <= @highest_seconds
+// Whether an offset exists, and is within the range that `to_universal` searches for a history.
+fn Table.allows(self, history: Int, offset: Int) -> Bool {
+  lowest = @seconds(@lowest_offsets.get(history))
+  highest = @seconds(@highest_offsets.get(history))
+  0 <= offset < @offset_seconds.size and lowest <= @seconds(offset) <= highest
 }

@@ -10,7 +10,7 @@ part builder, opening
 import crc
 import ./format/columns { Column }
 import ./format/period { Period, forever }
-import ./format/stretches { Stretches }
+import ./format/stretches { Stretches, Timeline }
 import ./format/texts { Texts }
 import ./packing/history { History, Mark }
 import ./packing/packer { Packer }
@@ -51,14 +51,7 @@ pub type Table {
 }
 
 // One zone of a table. Find it once, and keep it for any number of queries.
-pub type Zone {
-  table: read Table,
-  first_stretch: Int,
-  end_stretch: Int,
-  initial_offset: Int,
-  lowest_seconds: i32,
-  highest_seconds: i32,
-}
+pub type Zone { table: read Table, timeline: Timeline, lowest_seconds: i32, highest_seconds: i32 }
 
 // Returns the zone that has exactly this name.
 pub fn Table.zone(self, name: Str) -> Zone? {
@@ -139,15 +132,14 @@ pub fn Zone.next_change(self, after: Time) -> Change? {
 }
 
 inline fn Zone.period_at(self, universal: Int) -> Period {
-  @table.stretches.period_at(@first_stretch, @end_stretch, @initial_offset, universal)
+  @table.stretches.period_at(@timeline, universal)
 }
 
 fn Table.history(self, row: Int) -> Zone {
+  (first, end) = (@history_bounds.get(row), @history_bounds.get(row + 1))
   Zone {
     table: self,
-    first_stretch: @history_bounds.get(row),
-    end_stretch: @history_bounds.get(row + 1),
-    initial_offset: @initial_offsets.get(row),
+    timeline: @stretches.timeline(first, end, @initial_offsets.get(row)),
     lowest_seconds: @seconds(@lowest_offsets.get(row)),
     highest_seconds: @seconds(@highest_offsets.get(row)),
   }

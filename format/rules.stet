@@ -57,6 +57,12 @@ fn Rules.change_time(self, run: Run, start: Value, index: Int) -> Value? {
   Value.of(Yearly.from_code(@times.get(run.row + index % run.per_year)).in_year(year))
 }
 
+// Returns the time and the offset of a checked run's last change.
+pub fn Rules.last_change(self, run: Run, start: Value) -> (Int, Int) {
+  time = @change_time(run, start, run.count - 1) else panic("a checked run ends in range")
+  (time, @offsets.get(run.row + (run.count - 1) % run.per_year))
+}
+
 // Returns the period that holds a time, as if the run's last change were the zone's last.
 pub inline fn Rules.period_at(self, run: Run, start: Int, time: Int) -> Period {
   // Skip to a year whose first change can't be later than the time, and walk on from there.

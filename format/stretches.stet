@@ -20,6 +20,9 @@ pub data Listed { position: Int, size: Int, previous_offset: Int }
 
 pub data Stretch { start: Int, offset: Int, body: Body }
 
+// One history: its rows of stretches, its offset before them, and the last change that they give.
+pub type Timeline { first: Int, end: Int, initial: Int, last_change: Int, last_offset: Int }
+
 pub type Stretches {
   starts: Column,
   offsets: Column,
@@ -122,11 +125,35 @@ inline fn Stretches.body(self, row: Int) -> Body {
   }
 }
 
-// Returns the period that holds a time, in the history whose stretches are first..end.
-pub inline fn Stretches.period_at(self, first: Int, end: Int, initial: Int, time: Int) -> Period {
-  if first == end or time < @starts.get(first) { return @period_before(first, end, initial) }
+// Returns the timeline of the stretches first..end, which have to be sound.
+pub fn Stretches.timeline(self, first: Int, end: Int, initial: Int) -> Timeline {
+  if first == end {
+    return Timeline { first, end, initial, last_change: Int.min_value(), last_offset: initial }
+  }
 
-  row = @starts.find_last_up_to(first, end, time)
+  (last_change, last_offset) = match @body(end - 1) {
+    :listed(list) => {
+      var cursor = @cursor(end - 1, list)
+      for _ in 0..list.size { cursor = cursor.after_step(@step_bytes) }
+      (cursor.time, cursor.offset)
+    }
+    :run(run) => @rules.last_change(run, @starts.get(end - 1))
+  }
+
+  Timeline { first, end, initial, last_change, last_offset }
+}
+
+// Returns the period that holds a time.
+pub inline fn Stretches.period_at(self, timeline: Timeline, time: Int) -> Period {
+  // Most queries are about the present, which is after the last change or in the last stretch.
+  if time >= timeline.last_change { return Period.endless(timeline.last_offset) }
+  (first, end) = (timeline.first, timeline.end)
+  var row = end - 1
+  if time < @starts.get(row) {
+    if time < @starts.get(first) { return @period_before(first, end, timeline.initial) }
+    row = @starts.find_last_up_to(first, row, time)
+  }
+
   period = match @body(row) {
     :listed(list) => @listed_period_at(row, list, time)
     :run(run) => @rules.period_at(run, @starts.get(row), time)
