@@ -19,6 +19,8 @@ InvalidTable is Shown {
 // Returns a view of the bytes that `Builder.build` wrote. It reads the whole table once to check
 // it, so keep the result.
 pub fn Table.open(bytes: [u8]) -> Table fails InvalidTable {
+  claim never allocates
+
   if not bytes.starts_with(signature) { fail :not_a_table }
   contents = bytes[..bytes.size - 4]
   if bytes.load_le32(contents.size) != crc.crc32(0, contents) { fail :bad_checksum }

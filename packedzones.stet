@@ -57,6 +57,8 @@ pub type Zone { table: read Table, timeline: Timeline, lowest_seconds: i32, high
 pub fn Table.zone(self, name: Str) -> Zone? {
   from self
 
+  claim never allocates
+
   (area_name, place) = split_name(name)
   area = try @areas.find(0, @areas.count(), area_name)
   row = try @places.find(@area_bounds.get(area), @area_bounds.get(area + 1), place)
@@ -77,16 +79,22 @@ pub fn Table.names(self) -> List<Text> {
 
 // Returns the offset that's in force at a universal time.
 pub fn Zone.offset_at(self, universal: Time) -> Offset {
+  claim never allocates
+
   @table.offset(@period_at(universal).offset)
 }
 
 // Returns what the zone's clocks show at a universal time.
 pub fn Zone.to_local(self, universal: Time) -> Int {
+  claim never allocates
+
   universal + @table.seconds(@period_at(universal).offset)
 }
 
 // Returns the universal times at which the zone's clocks show a local time.
 pub fn Zone.to_universal(self, local: Time) -> Instants {
+  claim never allocates
+
   var first = 0, last = 0, count = 0
   jump = @scan(local, instant => {
     if count == 0 { first = instant }
@@ -126,6 +134,8 @@ inline fn Zone.scan(self, local: Time, visit: fn(Int)) -> Int? {
 
 // Returns the first change that's later than a universal time, or none if there are no more.
 pub fn Zone.next_change(self, after: Time) -> Change? {
+  claim never allocates
+
   period = @period_at(after)
   if period.end == forever { return none }
   Change { at: period.end, offset: @table.offset(period.next_offset) }
