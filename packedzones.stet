@@ -12,6 +12,7 @@ import ./format/columns { Column }
 import ./format/period { Period, forever }
 import ./format/stretches { Stretches, Timeline }
 import ./format/texts { Texts }
+import ./local_time
 import ./packing/history { History, Mark }
 import ./packing/packer { Packer }
 
@@ -24,15 +25,8 @@ pub data Offset { seconds: i32, is_dst: Bool = false, abbreviation: Str = "" }
 // From the universal time `at` on, the zone has this offset.
 pub data Change { at: Int, offset: Offset }
 
-// When a zone's clocks showed a local time, as universal times.
-pub type Instants =
-  | once(Int)
-  | twice(Int, Int)  // The earlier is first.
-  | skipped(Int)     // They never showed it. This is the change that first took them past it.
-  | many(Repeats)    // Only an invented history does this. `Zone.each_instant` gives them all.
-
-// A local time that happened three times or more.
-pub data Repeats { first: Int, last: Int, count: Int }
+pub type Instants = local_time.Instants
+pub type Repeats = local_time.Repeats
 
 // A view of a table's bytes, which it borrows. FORMAT.md describes these fields.
 pub type Table {
@@ -95,41 +89,19 @@ pub fn Zone.to_local(self, universal: Time) -> Int {
 pub fn Zone.to_universal(self, local: Time) -> Instants {
   claim never allocates
 
-  var first = 0, last = 0, count = 0
-  jump = @scan(local, instant => {
-    if count == 0 { first = instant }
-    last = instant
-    count += 1
-  })
-
-  match count {
-    0 => :skipped(jump else panic("clocks that never show a time have to jump over it"))
-    1 => :once(first)
-    2 => :twice(first, last)
-    else => :many(Repeats { first, last, count })
-  }
+  @find_instants(local, _ => {})
 }
 
 // Calls `visit` with each universal time at which the clocks show a local time, earliest first.
-pub fn Zone.each_instant(self, local: Time, visit: fn(Int)) { _ = @scan(local, visit) }
+pub fn Zone.each_instant(self, local: Time, visit: fn(Int)) { _ = @find_instants(local, visit) }
 
-// Does the same, and returns the first change that leaves the clocks past the local time, if it saw
-// one. Only the periods that are within the zone's range of offsets from that time can show it, and
-// there's usually just one.
-inline fn Zone.scan(self, local: Time, visit: fn(Int)) -> Int? {
-  var start = local - @highest_seconds, jump: Int? = none
-  loop {
-    period = @period_at(start)
-    instant = local - @table.seconds(period.offset)
-    if instant < start {
-      if jump is none { jump = start }
-    } else if instant < period.end {
-      visit(instant)
-    }
+inline fn Zone.find_instants(self, local: Time, visit: fn(Int)) -> Instants {
+  local_time.find(local, @lowest_seconds, @highest_seconds, time => @span_at(time), visit)
+}
 
-    if period.end > local - @lowest_seconds { return jump }
-    start = period.end
-  }
+inline fn Zone.span_at(self, universal: Int) -> local_time.Span {
+  period = @period_at(universal)
+  local_time.Span { seconds: @table.seconds(period.offset), end: period.end }
 }
 
 // Returns the first change that's later than a universal time, or none if there are no more.
