@@ -54,6 +54,14 @@ pub inline fn find(
       and any time in repeats.first + 1..repeats.last { shows(span_at, time, local) }
   }
 
+  // This is the loop's first pass when there's no change nearby. Entering the loop costs as much
+  // again as the lookup does.
+  nearest = span_at(local - highest)
+  if nearest.end > local - lowest {
+    visit(local - nearest.seconds)
+    return :once(local - nearest.seconds)
+  }
+
   var start = local - highest, first = 0, last = 0, count = 0, jump: Int? = none
   spec var before_last = 0
   loop {
