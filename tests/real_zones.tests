@@ -34,6 +34,12 @@ test "every real zone agrees with the zone library, at each of its changes" {
   }
 }
 
+test "the real zones fit in 42 KB, and a century more adds little" {
+  set_time_limit(120s)
+  expect world.pack(tzdata.names(), world.start_of_2038).size < 42_000
+  expect world.pack(tzdata.names(), world.start_of_2038 + 100 * 31_556_952).size < 44_000
+}
+
 fn instants(source: zone.Zone, local: Int) -> Instants {
   wall = Moment.from_seconds(local)
   match source.to_moment(zone.LocalTime { date: time.date(wall), time: time.time_of_day(wall) }) {
