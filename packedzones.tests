@@ -118,3 +118,48 @@ test "the builder's own check notices a table of any other history" {
   expect not builder.reads_back(packed(summer, changes_at([1, 2, 3])))
   expect not builder.reads_back(Builder.new().build()) and not builder.reads_back([])
 }
+
+// Tables outlive the program that built them, so a change to these bytes needs a new signature.
+test "the format, worked by hand" {
+  // The last Sundays of March and October at 01:00, from 2021 to 2027, and two exceptions.
+  days = [
+    18_714, 18_931, 19_078, 19_295, 19_442, 19_659, 19_813, 20_023, 20_177, 20_387, 20_541, 20_751,
+    20_905, 21_122, 21_200, 21_201,
+  ]
+  changes = List.filled_by(days.size, i => Change {
+    at: days[i] * 86_400 + 3600,
+    offset: if i % 2 == 0 { summer } else { winter },
+  })
+
+  var expected = copy "PTZ1".bytes
+  texts.put(edit expected, ["CET", "CEST"])
+  texts.put(edit expected, ["Test/"])
+  texts.put(edit expected, ["Zone"])
+  parts: List<List<Int>> = [
+    // The area has one place, which has history 0.
+    [0, 1],
+    [0],
+    // That has two stretches, and offsets from 0 to 1.
+    [0, 2],
+    [0],
+    [0],
+    [1],
+    // The offsets.
+    [3600, 7200],
+    [0, 3],
+    // The stretches, which are a run of 14 changes and a list of one step.
+    [changes[0].at, changes[14].at],
+    [1, 1],
+    [32 + 2, 1],
+    [14, 0],
+    // The Sundays from March 26 and October 25 on. In these years, none fell on March 25.
+    [25, 238].map(day => 4 << 31 | (1024 + day) << 20 | 3600),
+    [1, 0],
+  ]
+
+  for numbers in parts { columns.put(edit expected, numbers) }
+  expected.extend([2, 2 * 48, 0])  // There's one step, of 48 half hours.
+  expected.grow_by(16, 0)
+  expected.put_le32(crc.crc32(0, expected))
+  expect packed(winter, changes) == expected
+}
