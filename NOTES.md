@@ -17,3 +17,14 @@
 5. Queries read the table where it lies. They unpack nothing and allocate nothing.
 6. A damaged table is refused when I open it, and doesn't crash a query later.
 7. Hundreds of real zones fit in tens of kilobytes.
+
+## Other rules
+- A listed change that leaves the offset as it was, or changes only its abbreviation, is kept, and
+  `next_change` reports it.
+- A change applies from its own second, so `next_change` at that second gives the one after it.
+- Changes that are out of order or share a second are refused, and aren't sorted or merged.
+- Any text is a name, and names are compared byte for byte.
+- An offset can be any `i32` of seconds.
+- A rule makes from 1 to 31 changes a year, each on a fixed date or on a weekday within a fixed
+  week. Other patterns, and runs that are too short to save room, are stored as differences.
+- The same zones, added in the same order, always give the same bytes.

@@ -1,2 +1,90 @@
 # packedzones
-A compact table of time zones' clock changes, which is queried in place.
+A compact table of time zones' clock changes, for devices that can't spare megabytes. You give it
+each zone's history, real or invented. It replaces regular years with rules, packs the exceptions as
+differences, and shares what zones have in common. Queries read the bytes where they lie.
+
+All 598 real zones, with their 39,965 changes up to 2038, take 40 KB, names included.
+
+## Using it
+Add it to your program with `stet add DIR local/packedzones`, where DIR is this folder.
+
+```stet
+import local/packedzones { Builder, Change, Offset, Table }
+
+fn main() {
+  winter = Offset { seconds: 3600, abbreviation: "CET" }
+  summer = Offset { seconds: 7200, is_dst: true, abbreviation: "CEST" }
+  var builder = Builder.new()
+  builder.add("Europe/Paris", winter, [
+    Change { at: 1_806_195_600, offset: summer },  // 2027-03-28 01:00 UTC
+    Change { at: 1_824_944_400, offset: winter },  // 2027-10-31 01:00 UTC
+  ])
+
+  bytes = builder.build()  // Save these, or embed them in the device's program.
+
+  table = Table.open(bytes)
+  paris = table.zone("Europe/Paris") else panic("no such zone")
+  match paris.to_universal(1_824_949_800) {  // 2027-10-31 02:30 on the clocks in Paris
+    :once(instant) => Console.print("at {instant}")
+    :twice(earlier, later) => Console.print("at {earlier}, and again at {later}")
+    :skipped(change) => Console.print("skipped by the change at {change}")
+    :many(repeats) => Console.print("{repeats.count} times")
+  }
+}
+```
+That prints `at 1824942600, and again at 1824946200`. A universal time is a count of seconds since
+1970-01-01 00:00 UTC, with no leap seconds. A local time is the same count for what the clocks show.
+
+| Call | What it does |
+|-|-|
+| `builder.add(name, initial, changes)` | Adds a zone. It fails, and adds nothing, if the name is taken or a change is out of order or range |
+| `builder.build()` | Returns the table's bytes, which FORMAT.md describes |
+| `Table.open(bytes)` | Checks the bytes and borrows them. It fails if they're damaged |
+| `table.zone(name)`, `table.names()` | Finds a zone, or lists them all |
+| `zone.to_local(universal)` | Returns the local time |
+| `zone.offset_at(universal)` | Returns the offset's seconds, abbreviation and daylight saving flag |
+| `zone.to_universal(local)` | Returns one instant, both instants, or the change that skipped it |
+| `zone.each_instant(local, visit)` | Visits each instant, for an invented history that has more than two |
+| `zone.next_change(after)` | Returns the first later change, or none |
+
+**A zone keeps its last offset for good,** so list changes as far ahead as you need. More years of a
+rule take almost no room. Changes can be within 2^55 seconds of 1970, which is a billion years. A
+query's time has to be within 2^62, or it panics.
+
+demo/ packs the real zones and asks about Paris: `stet build demo/main.stet -o tmp/demo && tmp/demo`.
+
+## Speed
+These are from bench/main.stet on one x86-64 core, with a random real zone for each query.
+
+| | This year | 1900 to 2037 |
+|-|-:|-:|
+| `to_local` | 21 ns | 54 ns |
+| `to_universal` | 24 ns | 57 ns |
+| `next_change` | 23 ns | 61 ns |
+| A binary search of unpacked changes, which take 480 KB | 18 ns | 19 ns |
+
+Finding a zone takes 130 ns, and opening the table 0.25 ms. A million changes build in half a
+second. `to_universal` makes one more lookup for each change that's within the zone's range of
+offsets of the time, so it's slower if an invented zone has huge offsets and frequent changes.
+
+## What's proved
+- Opening a table, finding a zone, `to_local`, `offset_at`, `to_universal` and `next_change` never
+  allocate.
+- A rule's dates follow the Gregorian calendar, and land on the weekday and second that it names.
+- The steps that a zone shares are, byte for byte, the ones that it would have stored.
+- Provided that looking up a zone's offset and its next change is consistent, `to_universal` gives
+  every instant that shows a local time and no other, earlier first, and says "skipped" exactly
+  when there's none. For three or more, it gives the first and the last. The lookup itself is only
+  tested, and so are the count and which change did the skipping.
+
+## What's checked on every call
+- A rule is compared with each change that it replaces, to the second. It's proved that the search
+  for rules can't return one that failed that check.
+- `build` reads every change of every zone back from the finished bytes, and panics if one differs.
+- `open` checks the checksum, every index, and the order of every zone's changes.
+
+## What's only tested
+- Queries agree with Stet's `zone` library at every change of every real zone, and with a plain list
+  on invented histories: regular, erratic, nearly alike, and at the ends of the ranges.
+- A table that's been altered and given a good checksum is refused, or else answers without a panic.
+- That rules are found and history is shared, and the table's size.
