@@ -65,8 +65,6 @@ pub inline fn find(
   var start = local - highest, first = 0, last = 0, count = 0, jump: Int? = none
   spec var before_last = 0
   loop {
-    invariant count >= 0
-    invariant if is_clock { local - highest <= start <= local - lowest }
     invariant if is_clock and count > 0 {
       shows(span_at, first, local)
         and shows(span_at, last, local)
