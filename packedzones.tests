@@ -119,6 +119,21 @@ test "the builder's own check notices a table of any other history" {
   expect not builder.reads_back(Builder.new().build()) and not builder.reads_back([])
 }
 
+test "the builder's own check notices an offset that differs, and a zone that wasn't added" {
+  var builder = Builder.new()
+  builder.add("Test/Zone", winter, changes_at([1]))
+  offset = each(
+    Offset { ..summer, seconds: 7201 },
+    Offset { ..summer, is_dst: false },
+    Offset { ..summer, abbreviation: "EET" },
+  )
+  expect not builder.reads_back(packed(winter, [Change { at: 1, offset }]))
+
+  var larger = copy builder
+  larger.add("Other", winter, [])
+  expect not builder.reads_back(larger.build())
+}
+
 // Tables outlive the program that built them, so a change to these bytes needs a new signature.
 test "the format, worked by hand" {
   // The last Sundays of March and October at 01:00, from 2021 to 2027, and two exceptions.
