@@ -6,6 +6,7 @@
 //   1 byte     the width in bits, from 0 to 56
 //   the rest   each number less the smallest, lowest bit first, padded with zeros to a whole byte
 import leb128
+import cursor/low_bits { bit_at, number_at, written_bit, written_number }
 
 // A number that starts anywhere in a byte still ends within a 64-bit load.
 const max_width = 56
@@ -16,28 +17,181 @@ type Width = Int where 0 <= it <= max_width
 // The bytes go on past the column's end, so that its last number can be loaded like any other.
 pub type Column { bytes: [u8], pub readonly size: Size, smallest: Value, width: Width, mask: u64 }
   where mask < 1 << max_width
+  claim @mask == (1 << @width) - 1
+  claim @bytes.size == (@size * @width + 7) / 8 + 8
+
+// The number in a row, as the format defines it, one bit at a time.
+pub spec fn Column.value(self, row: Int) -> Int {
+  opaque
+
+  claim -(1 << 55) <= result < 1 << 57
+
+  @smallest + number_at(@bytes, row * @width, @width)
+}
+
+pub spec fn Column.has_values(self, values: [Int]) -> Bool {
+  @size == values.size and every row, value in values { @value(row) == value }
+}
+
+// The bytes before a column's numbers.
+spec fn header(size: Size, smallest: Value, width: Width) -> [u8] {
+  leb128.encoding(size) + leb128.encoding(Int(leb128.zigzag(smallest))) + [u8(width)]
+}
+
+// Whether bytes[start..end] is a column of these numbers.
+pub spec fn is_written(bytes: [u8], start: Int, end: Int, values: [Int]) -> Bool {
+  opaque
+  any smallest: Value {
+    any width: Width { is_written_with(bytes, start, end, values, smallest, width) }
+  }
+}
+
+spec fn is_written_with(
+  bytes: [u8],
+  start: Int,
+  end: Int,
+  values: [Int],
+  smallest: Value,
+  width: Width,
+) -> Bool {
+  size = Size.of(values.size) else return false
+  first = start + header(size, smallest, width).size
+  0 <= start
+    and end == first + (size * width + 7) / 8
+    and end <= bytes.size
+    and bytes[start..first] == header(size, smallest, width)
+    and every row, value in values {
+      number_at(bytes, 8 * first + row * width, width) == value - smallest
+    }
+}
 
 pub fn put(edit out: List<u8>, values: [Int]) {
   require values.all(value => -(1 << 55) <= value < 1 << 55)
+
+  claim out.starts_with(old out) and is_written(out, old out.size, out.size, values)
 
   smallest = values.min() else 0
   width = u64((values.max() else 0) - smallest).bit_width()
   leb128.put(edit out, u64(values.size))
   leb128.put_zigzag(edit out, smallest)
   out.push(u8(width))
+  prove out == old out + header(values.size, smallest, width)
+  put_bits(edit out, values, smallest, width)
+  prove is_written_with(out, old out.size, out.size, values, smallest, width)
+}
+
+fn put_bits(edit out: List<u8>, values: [Int], smallest: Value, width: Width) {
+  proved require every value in values { 0 <= value - smallest < 1 << width }
+  spec start = old out.size
+
+  claim out.size == start + (values.size * width + 7) / 8 and out[..start] == old out
+  claim every row, value in values {
+    number_at(out, 8 * start + row * width, width) == value - smallest
+  }
 
   var pending = u64(0), pending_bits = 0
-  for value in values {
+  for done, value in values {
+    invariant 0 <= pending_bits < 8 and low_bits.is_clean_word(pending, pending_bits)
+    invariant 8 * out.size + pending_bits == 8 * start + done * width
+    invariant start <= out.size and out[..start] == old out
+    invariant every row in 0..done {
+      written_number(out, out.size, pending, 8 * start + row * width, width)
+        == values[row] - smallest
+    }
+
+    spec (was_out, was_pending, end) = (out, pending, 8 * out.size + pending_bits)
+    proof low_bits.append_keeps_bits(
+      out,
+      out.size,
+      pending,
+      pending_bits,
+      u64(value - smallest),
+      width,
+    )
     pending |= u64(value - smallest) << pending_bits
+    prove pending
+      == low_bits.word_with_bits(was_pending, pending_bits, u64(value - smallest), width)
     pending_bits += width
-    while pending_bits >= 8 {
-      out.push(u8.wrap(pending))
-      pending >>= 8
-      pending_bits -= 8
+    spec full = pending
+    flush(edit out, edit pending, edit pending_bits)
+    proof low_bits.matching_bits_give_same_number(
+      out,
+      out.size,
+      pending,
+      was_out,
+      was_out.size,
+      full,
+      end + width,
+      end,
+      width,
+    )
+    prove every row in 0..done {
+      written_number(out, out.size, pending, 8 * start + row * width, width)
+        == values[row] - smallest
+    } by {
+      prove row * width + width <= done * width
+      low_bits.matching_bits_give_same_number(
+        out,
+        out.size,
+        pending,
+        was_out,
+        was_out.size,
+        was_pending,
+        end,
+        8 * start + row * width,
+        width,
+      )
     }
   }
 
+  spec whole = out
   if pending_bits > 0 { out.push(u8(pending)) }
+  prove every i in 0..8 * whole.size + pending_bits {
+    bit_at(out, i) == written_bit(whole, whole.size, pending, i)
+  }
+
+  prove every row in 0..values.size {
+    number_at(out, 8 * start + row * width, width) == values[row] - smallest
+  } by {
+    prove row * width + width <= values.size * width
+    low_bits.written_number_reads_back(
+      out,
+      whole,
+      whole.size,
+      pending,
+      8 * start + row * width,
+      width,
+    )
+  }
+}
+
+// Moves the whole bytes of `pending` to `out`.
+fn flush(edit out: List<u8>, edit pending: u64, edit pending_bits: Int) {
+  proved require low_bits.is_clean_word(pending, pending_bits)
+  spec start = old out.size
+  spec end = 8 * start + old pending_bits
+
+  claim 0 <= pending_bits < 8 and low_bits.is_clean_word(pending, pending_bits)
+  claim 8 * out.size + pending_bits == end and out[..start] == old out
+  claim low_bits.written_bits_match(out, out.size, pending, old out, start, old pending, end)
+
+  while pending_bits >= 8 {
+    invariant low_bits.is_clean_word(pending, pending_bits)
+    invariant start <= out.size and 8 * out.size + pending_bits == end and out[..start] == old out
+    invariant low_bits.written_bits_match(out, out.size, pending, old out, start, old pending, end)
+
+    proof low_bits.flush_keeps_bits(
+      out + [u8.wrap(pending)],
+      out,
+      out.size,
+      pending,
+      pending_bits,
+      1,
+    )
+    out.push(u8.wrap(pending))
+    pending >>= 8
+    pending_bits -= 8
+  }
 }
 
 // Finds the column that starts at `at`, and moves `at` past it. Returns none unless it's all there,
@@ -45,24 +199,51 @@ pub fn put(edit out: List<u8>, values: [Int]) {
 pub fn read(bytes: [u8], edit at: Int) -> Column? {
   from bytes
 
+  claim if result is not none { 0 <= old at < at <= bytes.size }
+  claim never panics
+
+  // It reads back what was written.
+  claim every values: List<Int> {
+    every end in 0..=bytes.size - 8 {
+      if is_written(bytes, old at, end, values) {
+        at == end and result is some(column) and column.has_values(values)
+      }
+    }
+  }
+
   size = try Size.of(try leb128.read(bytes, edit at))
   smallest = try Value.of(leb128.from_zigzag(try leb128.read(bytes, edit at)))
   width = try Width.of(try bytes.get(at))
   start = at + 1
   at = start + (size * width + 7) / 8
   padded = try bytes.slice(start, at + 8)
+  prove every row in 0..size {
+    number_at(padded, row * width, width) == number_at(bytes, 8 * start + row * width, width)
+  } by {
+    prove row * width + width <= size * width
+    low_bits.slice_has_same_number(bytes, start, at + 8, row * width, width)
+  }
+
   Column { bytes: padded, size, smallest, width, mask: (u64(1) << width) - 1 }
 }
 
 pub inline fn Column.get(self, row: Int) -> Int {
   require 0 <= row < @size
 
+  claim result == @value(row)
+  claim never panics
+
   bit = row * @width
+  proof low_bits.shifted_load_matches(@bytes, bit)
+  proof low_bits.field_is_number(@bytes.load_le64(bit >> 3) >> (bit & 7), @bytes, bit, 0, @width)
   @smallest + Int((@bytes.load_le64(bit >> 3) >> (bit & 7)) & @mask)
 }
 
 // Whether every number is the position of one of `count` things.
 pub fn Column.holds_indexes(self, count: Int) -> Bool {
+  claim result == every row in 0..@size { 0 <= @value(row) < count }
+  claim never panics
+
   for row in 0..@size {
     if not (0 <= @get(row) < count) { return false }
   }
@@ -71,7 +252,17 @@ pub fn Column.holds_indexes(self, count: Int) -> Bool {
 }
 
 // Whether the numbers cut 0..`total` into `count` ranges, each from one row's number to the next's.
-pub fn Column.holds_bounds(self, count: Int, total: Int) -> Bool {
+pub spec fn Column.has_bounds(self, count: Int, total: Int) -> Bool {
+  @size == count + 1
+    and @value(0) == 0
+    and @value(count) == total
+    and every row in 0..count { @value(row) <= @value(row + 1) }
+}
+
+pub fn Column.holds_bounds(self, count: Size, total: Int) -> Bool {
+  claim result == @has_bounds(count, total)
+  claim never panics
+
   if @size != count + 1 or @get(0) != 0 or @get(count) != total { return false }
   for row in 0..count {
     if @get(row) > @get(row + 1) { return false }
@@ -80,18 +271,55 @@ pub fn Column.holds_bounds(self, count: Int, total: Int) -> Bool {
   true
 }
 
+pub spec fn Column.is_sorted(self, start: Int, end: Int) -> Bool {
+  every later in start..end {
+    every row in start..later { @value(row) <= @value(later) }
+  }
+}
+
 // Returns the last row of start..end whose number is at most `limit`. Those rows have to be sorted,
 // and the first of them has to qualify.
 pub inline fn Column.find_last_up_to(self, start: Int, end: Int, limit: Int) -> Int {
   require 0 <= start < end <= @size
 
+  claim start <= result < end
+  claim if @value(start) <= limit { @value(result) <= limit }
+  claim if @is_sorted(start, end) and result + 1 < end { limit < @value(result + 1) }
+  claim never panics
+
   // The number of passes doesn't depend on the comparisons, so they needn't be branches.
   var row = start, left = end - start
   while left > 1 {
+    invariant start <= row and 1 <= left and row + left <= end
+    invariant if @value(start) <= limit { @value(row) <= limit }
+    invariant if @is_sorted(start, end) and row + left < end { limit < @value(row + left) }
+
     half = left >> 1
     row += half & -Int(@get(row + half) <= limit)
     left -= half
   }
 
   row
+}
+
+// What's appended later leaves a column as it was.
+pub proof fn stays_written(bytes: [u8], more: [u8], start: Int, end: Int, values: [Int]) {
+  require is_written(bytes, start, end, values)
+  claim is_written(bytes + more, start, end, values)
+
+  prove every smallest: Value {
+    every width: Width {
+      if is_written_with(bytes, start, end, values, smallest, width) {
+        is_written_with(bytes + more, start, end, values, smallest, width)
+      }
+    }
+  } by {
+    first = start + header(values.size, smallest, width).size
+    prove every row, value in values {
+      number_at(bytes + more, 8 * first + row * width, width) == value - smallest
+    } by {
+      prove row * width + width <= values.size * width
+      low_bits.slice_has_same_number(bytes + more, 0, bytes.size, 8 * first + row * width, width)
+    }
+  }
 }
