@@ -3,6 +3,18 @@
 import ./columns { Column }
 
 pub type Texts { bounds: Column, text: Str }
+  claim @bounds.size > 0
+  claim every row in 0..@bounds.size - 1 {
+    start = @bounds.value(row)
+    end = @bounds.value(row + 1)
+    0 <= start <= end <= @text.size and @text.is_boundary(start) and @text.is_boundary(end)
+  }
+
+// The text in a row.
+pub spec fn Texts.value(self, row: Int) -> [u8] {
+  opaque
+  if 0 <= row < @count() { @text.bytes[@bounds.value(row)..@bounds.value(row + 1)] } else { [] }
+}
 
 pub fn put(edit out: List<u8>, texts: [Text]) {
   var bounds: List<Int> = [0], end = 0
@@ -20,6 +32,9 @@ pub fn put(edit out: List<u8>, texts: [Text]) {
 pub fn read(bytes: [u8], edit at: Int) -> Texts? {
   from bytes
 
+  claim if result is some(texts) { 0 <= at <= bytes.size and texts.count() < bytes.size }
+  claim never panics
+
   bounds = try columns.read(bytes, edit at)
 
   // Empty texts take no room, so a few bytes could otherwise keep the loop below busy for years. A
@@ -32,12 +47,28 @@ pub fn read(bytes: [u8], edit at: Int) -> Texts? {
   Texts { bounds, text }
 }
 
-pub fn Texts.count(self) -> Int { @bounds.size - 1 }
+pub fn Texts.count(self) -> Size { @bounds.size - 1 }
 
-pub inline fn Texts.get(self, row: Int) -> Str { @text[@bounds.get(row)..@bounds.get(row + 1)] }
+pub inline fn Texts.get(self, row: Int) -> Str {
+  require 0 <= row < @count()
+
+  claim result.bytes == @value(row)
+  claim never panics
+
+  @text[@bounds.get(row)..@bounds.get(row + 1)]
+}
+
+pub spec fn Texts.ascends(self, start: Int, end: Int) -> Bool {
+  every row in start + 1..end { @value(row - 1) < @value(row) }
+}
 
 // Whether each text of start..end comes after the one before it.
 pub fn Texts.is_sorted(self, start: Int, end: Int) -> Bool {
+  require 0 <= start <= end <= @count()
+
+  claim result == @ascends(start, end)
+  claim never panics
+
   for row in start + 1..end {
     if @get(row - 1) >= @get(row) { return false }
   }
@@ -47,11 +78,39 @@ pub fn Texts.is_sorted(self, start: Int, end: Int) -> Bool {
 
 // Returns the row of start..end that holds a text. Those rows have to be sorted.
 pub fn Texts.find(self, start: Int, end: Int, wanted: Str) -> Int? {
+  require 0 <= start <= end <= @count()
+
+  claim if result is some(row) { start <= row < end and @value(row) == wanted.bytes }
+  claim if @ascends(start, end) and result is none {
+    every row in start..end { @value(row) != wanted.bytes }
+  }
+
+  claim never panics
+
+  proof if @ascends(start, end) { all_ascend(self, start, end) }
   var low = start, high = end
   while low < high {
+    invariant start <= low <= high <= end
+    invariant if @ascends(start, end) {
+      every row in start..low { @value(row) < wanted.bytes }
+    }
+
+    invariant if high < end { not (@value(high) < wanted.bytes) }
+
     middle = low + (high - low) / 2
     if @get(middle) < wanted { low = middle + 1 } else { high = middle }
   }
 
   if low < end and @get(low) == wanted { low } else { none }
+}
+
+proof fn all_ascend(texts: Texts, start: Int, end: Int) {
+  require texts.ascends(start, end)
+  decreases end - start
+
+  claim every later in start..end {
+    every row in start..later { texts.value(row) < texts.value(later) }
+  }
+
+  if start < end { all_ascend(texts, start, end - 1) }
 }
