@@ -92,16 +92,15 @@ fn Table.has_sound_histories(self) -> Bool {
   if not has_sound_rows { return false }
   for row in 0..count {
     (first, end) = (@history_bounds.get(row), @history_bounds.get(row + 1))
-    if not @allows(row, @initial_offsets.get(row)) { return false }
-    if not @stretches.is_sound(first, end, offset => @allows(row, offset)) { return false }
+    allowed = Allowed {
+      seconds: @offset_seconds,
+      lowest: @seconds(@lowest_offsets.get(row)),
+      highest: @seconds(@highest_offsets.get(row)),
+    }
+
+    if not allowed.has(@initial_offsets.get(row)) { return false }
+    if not @stretches.is_sound(first, end, allowed) { return false }
   }
 
   true
-}
-
-// Whether an offset exists, and is within the range that `to_universal` searches for a history.
-fn Table.allows(self, history: Int, offset: Int) -> Bool {
-  lowest = @seconds(@lowest_offsets.get(history))
-  highest = @seconds(@highest_offsets.get(history))
-  0 <= offset < @offset_seconds.size and lowest <= @seconds(offset) <= highest
 }

@@ -9,6 +9,7 @@ part builder, opening
 
 import crc
 import ./format/columns { Column }
+import ./format/offsets { Allowed }
 import ./format/period { Period, forever }
 import ./format/stretches { Stretches, Timeline }
 import ./format/texts { Texts }

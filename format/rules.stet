@@ -1,6 +1,8 @@
 // A rule is the changes that come around every year, as neighboring rows of two columns. It has no
 // years of its own, so any zones that have followed it can share it.
 import ./columns { Column, Value }
+import ./listing { Entry, count_until, is_ordered, is_period_at }
+import ./offsets { Allowed }
 import ./period { Period }
 import ./yearly { Year, Yearly, cycle_years, max_drift, mean_year }
 
@@ -10,8 +12,54 @@ pub data Clause { time: Yearly, offset: Int }
 // `count` changes that follow the rule of `per_year` clauses that starts at `row`. The first of
 // them is that row's, in the year in which the run starts.
 pub data Run { row: Int, per_year: Int, count: Int }
+  where per_year < 32 and row < 1 << 56 and count < 1 << 57
 
 pub type Rules { times: Column, offsets: Column }
+
+// The changes that a run stands for.
+pub spec fn Rules.changes(self, run: Run, start: Value) -> [Entry] {
+  opaque
+
+  claim result.size == max(run.count, 0)
+  claim every index, change in result { change == @change(run, start, index) }
+
+  range_list(0, run.count).map(index => @change(run, start, index))
+}
+
+spec fn Rules.change(self, run: Run, start: Value, index: Int) -> Entry {
+  opaque
+  if run.per_year < 1 { return Entry { at: start, offset: 0 } }
+  row = run.row + index % run.per_year
+  Entry { at: @clause_time(row, year_of(run, start, index)), offset: @offsets.value(row) }
+}
+
+spec fn year_of(run: Run, start: Value, index: Int) -> Int {
+  require run.per_year > 0
+
+  yearly.year_near(start) + index / run.per_year
+}
+
+spec fn Rules.clause_time(self, row: Int, year: Int) -> Int {
+  opaque
+  if Year.of(year) is some(known) { Yearly.from_code(@times.value(row)).in_year(known) } else { 0 }
+}
+
+// Whether a run's clauses are in the table, and its years in the calendar.
+pub spec fn Rules.can_read(self, run: Run, start: Value) -> Bool {
+  run.per_year >= 1
+    and run.count >= 1
+    and 0 <= run.row <= min(@times.size, @offsets.size) - run.per_year
+    and year_of(run, start, run.count - 1) <= 1 << 31
+}
+
+// Whether a run can be read, and its changes are in order from `start` to a time that's in range.
+pub spec fn Rules.is_sound(self, run: Run, start: Value) -> Bool {
+  changes = @changes(run, start)
+  @can_read(run, start)
+    and is_ordered(changes)
+    and changes[0].at == start
+    and changes[run.count - 1].at < 1 << 55
+}
 
 pub fn put(edit out: List<u8>, clauses: [Clause]) {
   columns.put(edit out, clauses.map(clause => clause.time.code()))
@@ -22,59 +70,167 @@ pub fn put(edit out: List<u8>, clauses: [Clause]) {
 pub fn read(bytes: [u8], edit at: Int) -> Rules? {
   from bytes
 
+  claim if result is not none { 0 <= at <= bytes.size }
+  claim never panics
+
   Rules { times: try columns.read(bytes, edit at), offsets: try columns.read(bytes, edit at) }
 }
 
 // Returns the time of a run's last change, or none unless it starts with the given change, all of
 // its offsets are allowed, and its changes are in order and in range.
-pub fn Rules.checked_end(
-  self,
-  run: Run,
-  start: Value,
-  offset: Int,
-  allows: fn(Int) -> Bool,
-) -> Int? {
+pub fn Rules.checked_end(self, run: Run, start: Value, offset: Int, allowed: Allowed) -> Int? {
+  spec changes = @changes(run, start)
+
+  claim if result is some(end) {
+    @is_sound(run, start) and changes[0].offset == offset and changes[run.count - 1].at == end
+  }
+
+  claim if result is not none {
+    every change in changes { allowed.includes(change.offset) }
+  }
+
+  claim never panics
+
   if run.per_year < 1 or run.count < 1 or run.row < 0 { return none }
   if run.row + run.per_year > min(@times.size, @offsets.size) { return none }
   if @change_time(run, start, 0) != start or @offsets.get(run.row) != offset { return none }
   for row in run.row..run.row + run.per_year {
-    if not allows(@offsets.get(row)) { return none }
+    invariant every done in run.row..row { allowed.includes(@offsets.value(done)) }
+
+    if not allowed.has(@offsets.get(row)) { return none }
   }
 
   // Changes that are in order for one cycle of the calendar are in order for good.
   var previous: Int = start
   for index in 1..min(run.count, cycle_years * run.per_year + 1) {
+    invariant previous == @change(run, start, index - 1).at
+    invariant every done in 1..index {
+      @change(run, start, done - 1).at < @change(run, start, done).at
+    }
+
     time = try @change_time(run, start, index)
     if time <= previous { return none }
     previous = time
   }
 
-  @change_time(run, start, run.count - 1)
+  end = try @change_time(run, start, run.count - 1)
+  prove every index in 1..run.count { changes[index - 1].at < changes[index].at } by {
+    stays_in_order(self, run, start, index)
+  }
+
+  proof listing.neighbors_give_order(changes)
+  prove every index in 0..run.count { allowed.includes(changes[index].offset) } by {
+    unfold @change(run, start, index)
+  }
+
+  end
+}
+
+proof fn stays_in_order(rules: Rules, run: Run, start: Value, index: Int) {
+  require rules.can_read(run, start), 1 <= index < run.count
+  require every early in 1..min(run.count, cycle_years * run.per_year + 1) {
+    rules.change(run, start, early - 1).at < rules.change(run, start, early).at
+  }
+
+  decreases index
+
+  claim rules.change(run, start, index - 1).at < rules.change(run, start, index).at
+
+  if index > cycle_years * run.per_year {
+    stays_in_order(rules, run, start, index - cycle_years * run.per_year)
+    repeats_each_cycle(rules, run, start, index - 1)
+    repeats_each_cycle(rules, run, start, index)
+  }
+}
+
+proof fn repeats_each_cycle(rules: Rules, run: Run, start: Value, index: Int) {
+  require rules.can_read(run, start), cycle_years * run.per_year <= index < run.count
+
+  spec earlier = index - cycle_years * run.per_year
+
+  claim rules.change(run, start, index).at
+    == rules.change(run, start, earlier).at + cycle_years * mean_year
+
+  (years, slot) = (index / run.per_year, index % run.per_year)
+  year = yearly.year_near(start) + years
+  is_clause(rules, run, start, years, slot)
+  is_clause(rules, run, start, years - cycle_years, slot)
+  yearly.repeats_each_cycle(
+    Yearly.from_code(rules.times.value(run.row + slot)),
+    year - cycle_years,
+    year,
+  )
+}
+
+// Which change a clause makes, some years into a run.
+proof fn is_clause(rules: Rules, run: Run, start: Value, years: Int, slot: Int) {
+  spec index = years * run.per_year + slot
+
+  require rules.can_read(run, start), 0 <= years, 0 <= slot < run.per_year, index < run.count
+
+  spec year = yearly.year_near(start) + years
+
+  claim year <= 1 << 31
+  claim rules.change(run, start, index).at == rules.clause_time(run.row + slot, year)
+  claim rules.change(run, start, index).offset == rules.offsets.value(run.row + slot)
+
+  prove index / run.per_year == years and index % run.per_year == slot
+  prove years <= (run.count - 1) / run.per_year
 }
 
 fn Rules.change_time(self, run: Run, start: Value, index: Int) -> Value? {
+  proved require run.per_year >= 1, 0 <= run.row <= @times.size - run.per_year, 0 <= index < 1 << 62
+  spec is_in_calendar = year_of(run, start, index) <= 1 << 31
+  spec time = @change(run, start, index).at
+
+  claim (result is not none) == (is_in_calendar and -(1 << 55) <= time < 1 << 55)
+  claim if result is some(found) { found == time }
+  claim never panics
+
   year = try Year.of(yearly.year_near(start) + index / run.per_year)
   Value.of(Yearly.from_code(@times.get(run.row + index % run.per_year)).in_year(year))
 }
 
 // Returns the time and the offset of a checked run's last change.
 pub fn Rules.last_change(self, run: Run, start: Value) -> (Int, Int) {
+  proved require @is_sound(run, start)
+  spec last = @changes(run, start)[run.count - 1]
+
+  claim result.0 == last.at and result.1 == last.offset
+  claim never panics
+
   time = @change_time(run, start, run.count - 1) else panic("a checked run ends in range")
   (time, @offsets.get(run.row + (run.count - 1) % run.per_year))
 }
 
 // Returns the period that holds a time, as if the run's last change were the zone's last.
-pub inline fn Rules.period_at(self, run: Run, start: Int, time: Int) -> Period {
+pub inline fn Rules.period_at(self, run: Run, start: Value, time: Int) -> Period {
+  proved require @is_sound(run, start), start <= time < 1 << 55
+  spec changes = @changes(run, start)
+
+  claim is_period_at(result, 0, changes, time)
+  claim never panics
+
   // Skip to a year whose first change can't be later than the time, and walk on from there.
   var years = max(time - start - max_drift, 0) / mean_year
   if years * run.per_year >= run.count { years = (run.count - 1) / run.per_year }
 
   var year = yearly.year_near(start) + years, row = run.row
-  for _ in years * run.per_year + 1..run.count {
+  proof listing.splits_at(changes, time)
+  proof skips_no_change(self, run, start, time, years)
+  for index in years * run.per_year + 1..run.count {
+    spec years_in = year - yearly.year_near(start)
+
+    invariant years_in >= 0 and run.row <= row < run.row + run.per_year
+    invariant index - 1 == years_in * run.per_year + row - run.row
+    invariant changes[index - 1].at <= time and changes[index - 1].offset == @offsets.value(row)
+
     is_last_clause = row + 1 == run.row + run.per_year
     next_row = if is_last_clause { run.row } else { row + 1 }
     year += Int(is_last_clause)
+    proof is_clause(self, run, start, year - yearly.year_near(start), next_row - run.row)
     end = Yearly.from_code(@times.get(next_row)).in_year(year)
+    prove end == changes[index].at
     if end > time {
       return Period { offset: @offsets.get(row), end, next_offset: @offsets.get(next_row) }
     }
@@ -83,4 +239,18 @@ pub inline fn Rules.period_at(self, run: Run, start: Int, time: Int) -> Period {
   }
 
   Period.endless(@offsets.get(row))
+}
+
+proof fn skips_no_change(rules: Rules, run: Run, start: Value, time: Int, years: Int) {
+  require rules.is_sound(run, start), start <= time, 0 <= years, years * run.per_year < run.count
+  require years == 0 or start + years * mean_year + max_drift <= time
+
+  spec change = rules.change(run, start, years * run.per_year)
+
+  claim change.at <= time and change.offset == rules.offsets.value(run.row)
+
+  first = yearly.year_near(start)
+  is_clause(rules, run, start, 0, 0)
+  is_clause(rules, run, start, years, 0)
+  yearly.drift_is_bounded(Yearly.from_code(rules.times.value(run.row)), first, first + years)
 }

@@ -6,10 +6,16 @@ fn end_of_run(day: yearly.Day, first_year: Year, count: Int, largest_offset: Int
   sunday = Yearly { years_on: 0, day, weekday: 0, second: 0 }
   var bytes = List<u8>(), at = 0
   put(edit bytes, [Clause { time: fixed, offset: 0 }, Clause { time: sunday, offset: 1 }])
+  columns.put(edit bytes, [0, 1])
   bytes.grow_by(8, 0)
   rules = try read(bytes, edit at)
-  run = Run { row: 0, per_year: 2, count }
-  rules.checked_end(run, fixed.in_year(first_year), 0, offset => offset <= largest_offset)
+  allowed = Allowed {
+    seconds: try columns.read(bytes, edit at),
+    lowest: 0,
+    highest: largest_offset,
+  }
+
+  rules.checked_end(Run { row: 0, per_year: 2, count }, fixed.in_year(first_year), 0, allowed)
 }
 
 test "a run is refused from the year in which its clauses cross" {

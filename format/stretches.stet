@@ -3,6 +3,7 @@
 // or a rule.
 import leb128
 import ./columns { Column, Value }
+import ./offsets { Allowed }
 import ./period { Period, forever }
 import ./rules { Clause, Rules, Run }
 import ./steps { Cursor }
@@ -85,14 +86,14 @@ pub fn Stretches.count(self) -> Size { @starts.size }
 
 // Whether the stretches first..end can be read, have only allowed offsets, and give changes that
 // are in order and in range.
-pub fn Stretches.is_sound(self, first: Int, end: Int, allows: fn(Int) -> Bool) -> Bool {
+pub fn Stretches.is_sound(self, first: Int, end: Int, allowed: Allowed) -> Bool {
   var previous_end = Int.min_value()
   for row in first..end {
     start = Value.of(@starts.get(row)) else return false
-    if start <= previous_end or not allows(@offsets.get(row)) { return false }
+    if start <= previous_end or not allowed.has(@offsets.get(row)) { return false }
     last_time = match @body(row) {
-      :listed(list) => @checked_end(row, list, allows)
-      :run(run) => @rules.checked_end(run, start, @offsets.get(row), allows)
+      :listed(list) => @checked_end(row, list, allowed)
+      :run(run) => @rules.checked_end(run, start, @offsets.get(row), allowed)
     }
 
     previous_end = last_time else return false
@@ -102,13 +103,13 @@ pub fn Stretches.is_sound(self, first: Int, end: Int, allows: fn(Int) -> Bool) -
 }
 
 // Returns the time of a list's last change, or none if it isn't sound.
-fn Stretches.checked_end(self, row: Int, list: Listed, allows: fn(Int) -> Bool) -> Int? {
+fn Stretches.checked_end(self, row: Int, list: Listed, allowed: Allowed) -> Int? {
   var cursor = @cursor(row, list)
   for _ in 0..list.size {
     if not cursor.can_step(@step_bytes) { return none }
     next = cursor.after_step(@step_bytes)
     if next.time <= cursor.time or Value.of(next.time) is none { return none }
-    if not allows(next.offset) { return none }
+    if not allowed.has(next.offset) { return none }
     cursor = next
   }
 

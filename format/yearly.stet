@@ -98,3 +98,10 @@ pub proof fn years_are_gregorian(year: Year) {
 pub proof fn drift_is_bounded(yearly: Yearly, first: Year, later: Year) {
   claim yearly.in_year(later) <= yearly.in_year(first) + (later - first) * mean_year + max_drift
 }
+
+// `open` relies on this to check the order of a long run from its first cycle alone.
+pub proof fn repeats_each_cycle(yearly: Yearly, year: Year, later: Year) {
+  require later == year + cycle_years
+
+  claim yearly.in_year(later) == yearly.in_year(year) + cycle_years * mean_year
+}
