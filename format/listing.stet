@@ -60,3 +60,26 @@ pub proof fn neighbors_give_order(changes: [Entry]) {
 
   if changes.size > 0 { neighbors_give_order(changes[..changes.size - 1]) }
 }
+
+pub proof fn joins_in_order(earlier: [Entry], later: [Entry]) {
+  require is_ordered(earlier), is_ordered(later)
+  require earlier.size == 0 or later.size == 0 or earlier[earlier.size - 1].at < later[0].at
+
+  claim is_ordered(earlier + later)
+}
+
+// Only the part that a time falls in has to be searched.
+pub proof fn counts_within(before: [Entry], part: [Entry], after: [Entry], time: Int) {
+  require is_ordered(before + part + after), part.size > 0, part[0].at <= time
+  require after.size == 0 or time < after[0].at
+
+  claim count_until(part, time) > 0
+  claim count_until(before + part + after, time) == before.size + count_until(part, time)
+
+  whole = before + part + after
+  prove every change in before { change.at <= time } by { prove whole[before.size] == part[0] }
+  if after.size > 0 { prove whole[before.size + part.size] == after[0] }
+  prove every change in after { change.at > time }
+  unfold count_until(whole, time)
+  unfold count_until(part, time)
+}

@@ -85,9 +85,7 @@ pub fn Rules.checked_end(self, run: Run, start: Value, offset: Int, allowed: All
     @is_sound(run, start) and changes[0].offset == offset and changes[run.count - 1].at == end
   }
 
-  claim if result is not none {
-    every change in changes { allowed.includes(change.offset) }
-  }
+  claim if result is not none { allowed.includes_all(changes) }
 
   claim never panics
 

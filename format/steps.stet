@@ -8,6 +8,7 @@
 //             bit 1        is set if the gap is in half hours, and clear if it's in seconds
 //             bits 2 to 4  are the gap's size in bytes
 //             bits 5 to 7  are the number's size in bytes, or 0 to go back as a short step does
+import ./listing { Entry }
 
 const half_hour = 1800
 
@@ -90,6 +91,8 @@ pub spec fn Cursor.state(self) -> State {
   State { time: @time, offset: @offset, previous_offset: @previous_offset, position: @position }
 }
 
+pub spec fn State.entry(self) -> Entry { Entry { at: @time, offset: @offset } }
+
 pub spec fn State.next(self, bytes: [u8]) -> State {
   opaque
   step = first_step(if 0 <= @position <= bytes.size { bytes[@position..] } else { [] })
@@ -121,8 +124,10 @@ pub fn Cursor.can_step(self, bytes: [u8]) -> Bool {
 // Returns the state after one more step.
 pub inline fn Cursor.after_step(self, bytes: [u8]) -> Cursor {
   require 0 <= @position <= bytes.size - reach
+  proved require @state().can_step(bytes)
 
   claim result.state() == @state().next(bytes)
+  claim never panics
 
   head = Int(bytes.load_le16(@position))
   if head & 1 == 0 {

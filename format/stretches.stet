@@ -3,10 +3,11 @@
 // or a rule.
 import leb128
 import ./columns { Column, Value }
+import ./listing { Entry, count_until, is_ordered, is_period_at }
 import ./offsets { Allowed }
 import ./period { Period, forever }
 import ./rules { Clause, Rules, Run }
-import ./steps { Cursor }
+import ./steps { Cursor, State }
 
 // A body is stored as one number. Its low bits are how many steps or clauses it has, which also
 // bounds the work of a query. Then comes a bit that's set for a rule, and then where it starts.
@@ -22,7 +23,13 @@ pub data Listed { position: Int, size: Int, previous_offset: Int }
 pub data Stretch { start: Int, offset: Int, body: Body }
 
 // One history: its rows of stretches, its offset before them, and the last change that they give.
-pub type Timeline { first: Int, end: Int, initial: Int, last_change: Int, last_offset: Int }
+pub type Timeline {
+  pub readonly first: Int,
+  pub readonly end: Int,
+  pub readonly initial: Int,
+  last_change: Int,
+  last_offset: Int,
+}
 
 pub type Stretches {
   starts: Column,
@@ -31,6 +38,90 @@ pub type Stretches {
   extras: Column,  // A list's previous offset, or a run's count.
   rules: Rules,
   step_bytes: [u8],
+} where offsets.size == starts.size and bodies.size == starts.size and extras.size == starts.size
+
+// The changes that the stretches first..end stand for.
+pub spec fn Stretches.changes(self, first: Int, end: Int) -> [Entry] {
+  opaque
+
+  decreases end - first
+
+  if end <= first { [] } else { @changes(first, end - 1) + @row_changes(end - 1) }
+}
+
+spec fn Stretches.row_changes(self, row: Int) -> [Entry] {
+  opaque
+  start = Value.of(@starts.value(row)) else return []
+  match @body_of(row) {
+    :listed(list) => @listed_changes(row, list)
+    :run(run) => @rules.changes(run, start)
+  }
+}
+
+spec fn Stretches.body_of(self, row: Int) -> Body {
+  opaque
+
+  claim if result is :listed(list) { 0 <= list.size <= max_body_size }
+
+  decode_body(@bodies.value(row), @extras.value(row))
+}
+
+spec fn Stretches.listed_changes(self, row: Int, list: Listed) -> [Entry] {
+  opaque
+
+  claim result.size == max(list.size + 1, 0)
+  claim every count, change in result { change == @state_after(row, list, count).entry() }
+
+  range_list(0, list.size + 1).map(count => @state_after(row, list, count).entry())
+}
+
+spec fn Stretches.state_after(self, row: Int, list: Listed, count: Int) -> State {
+  decreases count
+
+  if count > 0 { return @state_after(row, list, count - 1).next(@step_bytes) }
+  State {
+    time: @starts.value(row),
+    offset: @offsets.value(row),
+    previous_offset: list.previous_offset,
+    position: list.position,
+  }
+}
+
+// Whether the stretches first..end can be read, and give changes that are in order and in range.
+pub spec fn Stretches.are_sound(self, first: Int, end: Int) -> Bool {
+  0 <= first <= end <= @count()
+    and is_ordered(@changes(first, end))
+    and every row in first..end { @is_sound_row(row) }
+}
+
+spec fn Stretches.is_sound_row(self, row: Int) -> Bool {
+  opaque
+  changes = @row_changes(row)
+  start = Value.of(@starts.value(row)) else return false
+  can_read = match @body_of(row) {
+    :listed(list) => @can_step_through(row, list)
+    :run(run) => @rules.is_sound(run, start)
+  }
+
+  can_read
+    and changes.size > 0
+    and changes[0] == Entry { at: start, offset: @offsets.value(row) }
+    and changes[changes.size - 1].at < 1 << 55
+    and is_ordered(changes)
+}
+
+spec fn Stretches.can_step_through(self, row: Int, list: Listed) -> Bool {
+  every count in 0..list.size { @state_after(row, list, count).can_step(@step_bytes) }
+}
+
+// Whether a timeline is of sound stretches, and has their last change.
+pub spec fn Stretches.has_timeline(self, timeline: Timeline) -> Bool {
+  last = @changes(timeline.first, timeline.end).last()
+    else Entry { at: Int.min_value(), offset: timeline.initial }
+
+  @are_sound(timeline.first, timeline.end)
+    and timeline.last_change == last.at
+    and timeline.last_offset == last.offset
 }
 
 pub fn put(edit out: List<u8>, rows: [Stretch], clauses: [Clause], step_bytes: [u8]) {
@@ -60,17 +151,21 @@ pub fn put(edit out: List<u8>, rows: [Stretch], clauses: [Clause], step_bytes: [
 pub fn read(bytes: [u8], edit at: Int) -> Stretches? {
   from bytes
 
-  stretches = Stretches {
-    starts: try columns.read(bytes, edit at),
-    offsets: try columns.read(bytes, edit at),
-    bodies: try columns.read(bytes, edit at),
-    extras: try columns.read(bytes, edit at),
+  claim never panics
+
+  starts = try columns.read(bytes, edit at)
+  offsets = try columns.read(bytes, edit at)
+  bodies = try columns.read(bytes, edit at)
+  extras = try columns.read(bytes, edit at)
+  if [offsets.size, bodies.size, extras.size].any(size => size != starts.size) { return none }
+  Stretches {
+    starts,
+    offsets,
+    bodies,
+    extras,
     rules: try rules.read(bytes, edit at),
     step_bytes: try read_step_bytes(bytes, edit at),
   }
-
-  sizes = [stretches.offsets.size, stretches.bodies.size, stretches.extras.size]
-  if sizes.all(size => size == stretches.count()) { stretches } else { none }
 }
 
 fn read_step_bytes(bytes: [u8], edit at: Int) -> [u8]? {
@@ -87,38 +182,96 @@ pub fn Stretches.count(self) -> Size { @starts.size }
 // Whether the stretches first..end can be read, have only allowed offsets, and give changes that
 // are in order and in range.
 pub fn Stretches.is_sound(self, first: Int, end: Int, allowed: Allowed) -> Bool {
+  require 0 <= first <= end <= @count()
+
+  claim if result {
+    @are_sound(first, end) and allowed.includes_all(@changes(first, end))
+  }
+
+  claim never panics
+
   var previous_end = Int.min_value()
   for row in first..end {
-    start = Value.of(@starts.get(row)) else return false
-    if start <= previous_end or not allowed.has(@offsets.get(row)) { return false }
-    last_time = match @body(row) {
-      :listed(list) => @checked_end(row, list, allowed)
-      :run(run) => @rules.checked_end(run, start, @offsets.get(row), allowed)
-    }
+    spec done = @changes(first, row)
 
-    previous_end = last_time else return false
+    invariant @are_sound(first, row) and allowed.includes_all(done)
+    invariant done.size == 0 or done[done.size - 1].at == previous_end
+
+    if @starts.get(row) <= previous_end { return false }
+    previous_end = @checked_end(row, allowed) else return false
+    proof listing.joins_in_order(@changes(first, row), @row_changes(row))
+    prove @changes(first, row + 1) == @changes(first, row) + @row_changes(row)
   }
 
   true
 }
 
-// Returns the time of a list's last change, or none if it isn't sound.
-fn Stretches.checked_end(self, row: Int, list: Listed, allowed: Allowed) -> Int? {
+// Returns the time of a stretch's last change, or none if it isn't sound.
+fn Stretches.checked_end(self, row: Int, allowed: Allowed) -> Int? {
+  require 0 <= row < @count()
+  spec changes = @row_changes(row)
+
+  claim if result is some(end) {
+    @is_sound_row(row) and allowed.includes_all(changes) and changes[changes.size - 1].at == end
+  }
+
+  claim never panics
+
+  start = try Value.of(@starts.get(row))
+  if not allowed.has(@offsets.get(row)) { return none }
+  match @body(row) {
+    :listed(list) => @checked_list_end(row, list, allowed)
+    :run(run) => @rules.checked_end(run, start, @offsets.get(row), allowed)
+  }
+}
+
+fn Stretches.checked_list_end(self, row: Int, list: Listed, allowed: Allowed) -> Value? {
+  proved require 0 <= row < @count(), 0 <= list.size <= max_body_size
+  proved require @starts.value(row) < 1 << 55, allowed.includes(@offsets.value(row))
+  spec changes = @listed_changes(row, list)
+
+  claim if result is some(end) {
+    @can_step_through(row, list)
+      and is_ordered(changes)
+      and allowed.includes_all(changes)
+      and changes[list.size].at == end
+  }
+
+  claim never panics
+
   var cursor = @cursor(row, list)
-  for _ in 0..list.size {
+  for count in 0..list.size {
+    invariant cursor.state() == @state_after(row, list, count)
+      and -(1 << 55) <= cursor.time < 1 << 55
+    invariant every done in 0..count { @state_after(row, list, done).can_step(@step_bytes) }
+    invariant every done in 1..count + 1 { changes[done - 1].at < changes[done].at }
+    invariant every done in 0..count + 1 { allowed.includes(changes[done].offset) }
+
     if not cursor.can_step(@step_bytes) { return none }
     next = cursor.after_step(@step_bytes)
+    prove changes[count] == cursor.state().entry() and changes[count + 1] == next.state().entry()
     if next.time <= cursor.time or Value.of(next.time) is none { return none }
     if not allowed.has(next.offset) { return none }
     cursor = next
   }
 
-  cursor.time
+  proof listing.neighbors_give_order(changes)
+  Value.of(cursor.time)
 }
 
 inline fn Stretches.body(self, row: Int) -> Body {
-  code = @bodies.get(row)
-  (place, size, extra) = (code >> (size_bits + 1), code & max_body_size, @extras.get(row))
+  proved require 0 <= row < @count()
+
+  claim result == @body_of(row)
+  claim never panics
+
+  decode_body(@bodies.get(row), @extras.get(row))
+}
+
+inline fn decode_body(code: Int, extra: Int) -> Body {
+  require code < 1 << 57, extra < 1 << 57
+
+  (place, size) = (code >> (size_bits + 1), code & max_body_size)
   if code & rule_bit == 0 {
     :listed(Listed { position: place, size, previous_offset: extra })
   } else {
@@ -126,48 +279,100 @@ inline fn Stretches.body(self, row: Int) -> Body {
   }
 }
 
-// Returns the timeline of the stretches first..end, which have to be sound.
+// Returns the timeline of the stretches first..end.
 pub fn Stretches.timeline(self, first: Int, end: Int, initial: Int) -> Timeline {
+  proved require @are_sound(first, end)
+
+  claim @has_timeline(result)
+  claim result.first == first and result.end == end and result.initial == initial
+  claim never panics
+
   if first == end {
     return Timeline { first, end, initial, last_change: Int.min_value(), last_offset: initial }
   }
 
-  (last_change, last_offset) = match @body(end - 1) {
+  (last_change, last_offset) = @last_change(end - 1)
+  prove @changes(first, end) == @changes(first, end - 1) + @row_changes(end - 1)
+  Timeline { first, end, initial, last_change, last_offset }
+}
+
+// Returns the time and the offset of a stretch's last change.
+fn Stretches.last_change(self, row: Int) -> (Int, Int) {
+  proved require 0 <= row < @count(), @is_sound_row(row)
+
+  claim @row_changes(row).last() == Entry { at: result.0, offset: result.1 }
+  claim never panics
+
+  match @body(row) {
     :listed(list) => {
-      var cursor = @cursor(end - 1, list)
-      for _ in 0..list.size { cursor = cursor.after_step(@step_bytes) }
+      var cursor = @cursor(row, list)
+      for count in 0..list.size {
+        invariant cursor.state() == @state_after(row, list, count)
+
+        cursor = cursor.after_step(@step_bytes)
+      }
+
       (cursor.time, cursor.offset)
     }
-    :run(run) => @rules.last_change(run, @starts.get(end - 1))
+    :run(run) => @rules.last_change(run, @starts.get(row))
   }
-
-  Timeline { first, end, initial, last_change, last_offset }
 }
 
 // Returns the period that holds a time.
 pub inline fn Stretches.period_at(self, timeline: Timeline, time: Int) -> Period {
+  proved require @has_timeline(timeline)
+  spec changes = @changes(timeline.first, timeline.end)
+
+  claim is_period_at(result, timeline.initial, changes, time)
+  claim never panics
+
+  proof listing.splits_at(changes, time)
+
   // Most queries are about the present, which is after the last change or in the last stretch.
   if time >= timeline.last_change { return Period.endless(timeline.last_offset) }
   (first, end) = (timeline.first, timeline.end)
+  prove first < end
+  proof starts_are_sorted(self, first, end)
+  proof spans_rows(self, first, end)
   var row = end - 1
   if time < @starts.get(row) {
     if time < @starts.get(first) { return @period_before(first, end, timeline.initial) }
     row = @starts.find_last_up_to(first, row, time)
   }
 
-  period = match @body(row) {
-    :listed(list) => @listed_period_at(row, list, time)
-    :run(run) => @rules.period_at(run, @starts.get(row), time)
-  }
-
+  period = @row_period_at(row, time)
+  proof finds_period(self, timeline, row, time, period)
   if period.end == forever { @period_before(row + 1, end, period.offset) } else { period }
 }
 
-// Returns the period that holds a time, as if the list's last change were the zone's last.
+// Returns the period that holds a time, as if the stretch's last change were the zone's last.
+inline fn Stretches.row_period_at(self, row: Int, time: Int) -> Period {
+  proved require 0 <= row < @count(), @is_sound_row(row), @starts.value(row) <= time < 1 << 55
+
+  claim is_period_at(result, 0, @row_changes(row), time)
+  claim never panics
+
+  match @body(row) {
+    :listed(list) => @listed_period_at(row, list, time)
+    :run(run) => @rules.period_at(run, @starts.get(row), time)
+  }
+}
+
 inline fn Stretches.listed_period_at(self, row: Int, list: Listed, time: Int) -> Period {
+  spec changes = @listed_changes(row, list)
+  proved require 0 <= row < @count(), 0 <= list.size <= max_body_size, @starts.value(row) <= time
+  proved require @can_step_through(row, list), is_ordered(changes)
+
+  claim is_period_at(result, 0, changes, time)
+  claim never panics
+
+  proof listing.splits_at(changes, time)
   var cursor = @cursor(row, list)
-  for _ in 0..list.size {
+  for count in 0..list.size {
+    invariant cursor.state() == @state_after(row, list, count) and cursor.time <= time
+
     next = cursor.after_step(@step_bytes)
+    prove changes[count] == cursor.state().entry() and changes[count + 1] == next.state().entry()
     if next.time > time {
       return Period { offset: cursor.offset, end: next.time, next_offset: next.offset }
     }
@@ -175,6 +380,7 @@ inline fn Stretches.listed_period_at(self, row: Int, list: Listed, time: Int) ->
     cursor = next
   }
 
+  prove changes[list.size] == cursor.state().entry()
   Period.endless(cursor.offset)
 }
 
@@ -191,4 +397,88 @@ inline fn Stretches.cursor(self, row: Int, list: Listed) -> Cursor {
     previous_offset: list.previous_offset,
     position: list.position,
   }
+}
+
+proof fn splits(stretches: Stretches, first: Int, middle: Int, end: Int) {
+  require first <= middle <= end
+  decreases end - middle
+
+  claim stretches.changes(first, end)
+    == stretches.changes(first, middle) + stretches.changes(middle, end)
+
+  if middle < end { splits(stretches, first, middle, end - 1) }
+}
+
+proof fn surrounds(stretches: Stretches, first: Int, row: Int, end: Int) {
+  require first <= row < end
+
+  claim stretches.changes(first, end)
+    == stretches.changes(first, row) + stretches.row_changes(row) + stretches.changes(row + 1, end)
+
+  splits(stretches, first, row + 1, end)
+}
+
+// Some rows' changes start with the first row's, and end in range.
+proof fn spans_rows(stretches: Stretches, first: Int, end: Int) {
+  require first < end, stretches.is_sound_row(first), stretches.is_sound_row(end - 1)
+
+  spec changes = stretches.changes(first, end)
+
+  claim changes.size > 0 and changes[changes.size - 1].at < 1 << 55
+  claim changes[0]
+    == Entry { at: stretches.starts.value(first), offset: stretches.offsets.value(first) }
+
+  surrounds(stretches, first, first, end)
+  surrounds(stretches, first, end - 1, end)
+}
+
+proof fn starts_are_sorted(stretches: Stretches, first: Int, end: Int) {
+  require stretches.are_sound(first, end)
+
+  claim stretches.starts.is_sorted(first, end)
+
+  prove every later in first..end {
+    every row in first..later { stretches.starts.value(row) <= stretches.starts.value(later) }
+  } by {
+    surrounds(stretches, first, row, later)
+    surrounds(stretches, first, later, end)
+    changes = stretches.changes(first, end)
+    prove changes[stretches.changes(first, row).size].at == stretches.starts.value(row)
+    prove changes[stretches.changes(first, later).size].at == stretches.starts.value(later)
+  }
+}
+
+// A stretch's period is the history's, once the next stretch has ended it.
+proof fn finds_period(
+  stretches: Stretches,
+  timeline: Timeline,
+  row: Int,
+  time: Int,
+  period: Period,
+) {
+  spec (first, end) = (timeline.first, timeline.end)
+
+  require stretches.are_sound(first, end), first <= row < end, stretches.starts.value(row) <= time
+  require row + 1 == end or time < stretches.starts.value(row + 1)
+  require is_period_at(period, 0, stretches.row_changes(row), time)
+
+  spec ended = if period.end == forever and row + 1 < end {
+    Period {
+      offset: period.offset,
+      end: stretches.starts.value(row + 1),
+      next_offset: stretches.offsets.value(row + 1),
+    }
+  } else {
+    period
+  }
+
+  claim is_period_at(ended, timeline.initial, stretches.changes(first, end), time)
+  claim period.end != forever or period.next_offset == period.offset
+
+  (before, part, after) =
+    (stretches.changes(first, row), stretches.row_changes(row), stretches.changes(row + 1, end))
+  prove stretches.is_sound_row(row)
+  surrounds(stretches, first, row, end)
+  if row + 1 < end { spans_rows(stretches, row + 1, end) }
+  listing.counts_within(before, part, after, time)
 }
