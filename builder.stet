@@ -75,7 +75,10 @@ pub fn Builder.build(self) -> List<u8> {
 // Whether the table has the builder's offsets and zones, and no other zone.
 fn Builder.reads_back(self, bytes: [u8]) -> Bool {
   table = Table.open(bytes) catch _ { return false }
-  if table.places.count() != @zone_histories.size or not @has_same_offsets(table) { return false }
+  if table.parts.places.count() != @zone_histories.size or not @has_same_offsets(table) {
+    return false
+  }
+
   histories = @histories.keys()
   for name, row in @zone_histories {
     zone = table.zone(name) else return false
@@ -87,10 +90,10 @@ fn Builder.reads_back(self, bytes: [u8]) -> Bool {
 
 // Whether each offset's number means the same in the table as it does here.
 fn Builder.has_same_offsets(self, table: Table) -> Bool {
-  if table.offset_seconds.size != @offsets.size { return false }
+  if table.parts.offset_seconds.size != @offsets.size { return false }
   abbreviations = @abbreviations.keys()
   for number, stored in @offsets.keys() {
-    offset = table.offset(number)
+    offset = table.parts.offset(number)
     is_same = offset.seconds == stored.seconds
       and Int(offset.is_dst) == stored.label % 2
       and offset.abbreviation == abbreviations[stored.label / 2]

@@ -20,16 +20,21 @@ InvalidTable is Shown {
 // it, so keep the result.
 pub fn Table.open(bytes: [u8]) -> Table fails InvalidTable {
   claim never allocates
+  claim never panics
+  claim terminates
 
   if not bytes.starts_with(signature) { fail :not_a_table }
   contents = bytes[..bytes.size - 4]
   if bytes.load_le32(contents.size) != crc.crc32(0, contents) { fail :bad_checksum }
-  read_table(contents) else fail :malformed
+  Table { parts: read_parts(contents) else fail :malformed }
 }
 
-fn read_table(bytes: [u8]) -> Table? {
+fn read_parts(bytes: [u8]) -> Parts? {
+  claim if result is some(parts) { parts.are_sound() }
+  claim never panics
+
   var at = signature.size
-  table = Table {
+  parts = Parts {
     abbreviations: try texts.read(bytes, edit at),
     areas: try texts.read(bytes, edit at),
     places: try texts.read(bytes, edit at),
@@ -45,29 +50,62 @@ fn read_table(bytes: [u8]) -> Table? {
   }
 
   is_sound = at == bytes.size
-    and table.has_sound_names()
-    and table.has_sound_offsets(bytes.size)
-    and table.has_sound_histories()
+    and parts.has_sound_names()
+    and parts.has_sound_offsets(bytes.size)
+    and parts.has_sound_histories()
 
-  if is_sound { table } else { none }
+  if is_sound { parts } else { none }
+}
+
+// All that the queries take for granted.
+spec fn Parts.are_sound(self) -> Bool {
+  @are_sound_names() and @are_sound_offsets() and @are_sound_histories()
+}
+
+spec fn Parts.are_sound_names(self) -> Bool {
+  @area_bounds.has_bounds(@areas.count(), @places.count())
+    and @zone_histories.size == @places.count()
+    and @zone_histories.has_indexes(@initial_offsets.size)
 }
 
 // Whether `zone` can find every name, and each has a history.
-fn Table.has_sound_names(self) -> Bool {
+fn Parts.has_sound_names(self) -> Bool {
+  claim if result { @are_sound_names() }
+  claim never panics
+
   if not @area_bounds.holds_bounds(@areas.count(), @places.count()) { return false }
   if not @areas.is_sorted(0, @areas.count()) { return false }
   for area in 0..@areas.count() {
-    (start, end) = (@area_bounds.get(area), @area_bounds.get(area + 1))
-    if split_name(@areas.get(area)).1 != "" or not @places.is_sorted(start, end) { return false }
-    for row in start..end {
-      if @places.get(row).has('/') { return false }
-    }
+    (start, end) = @area_bounds.range(area)
+    if not is_area(@areas.get(area)) or not @has_sound_places(start, end) { return false }
   }
 
   @zone_histories.size == @places.count() and @zone_histories.holds_indexes(@initial_offsets.size)
 }
 
-fn Table.has_sound_offsets(self, table_size: Size) -> Bool {
+fn is_area(text: Str) -> Bool { text.is_empty() or text.ends_with("/") }
+
+fn Parts.has_sound_places(self, start: Int, end: Int) -> Bool {
+  require 0 <= start <= end <= @places.count()
+
+  for row in start..end {
+    if @places.get(row).has('/') { return false }
+  }
+
+  @places.is_sorted(start, end)
+}
+
+spec fn Parts.are_sound_offsets(self) -> Bool {
+  @offset_labels.size == @offset_seconds.size
+    and @offset_labels.has_indexes(2 * @abbreviations.count())
+    and every row in 0..@offset_seconds.size { -(1 << 31) <= @offset_seconds.value(row) < 1 << 31 }
+}
+
+fn Parts.has_sound_offsets(self, table_size: Size) -> Bool {
+  claim if result { @are_sound_offsets() }
+  claim cost.steps() <= 32 * table_size + 8
+  claim never panics
+
   // Offsets all differ, so each takes at least a bit. A larger count would only keep these loops
   // busy, perhaps for years.
   count = @offset_seconds.size
@@ -79,7 +117,38 @@ fn Table.has_sound_offsets(self, table_size: Size) -> Bool {
   @offset_labels.holds_indexes(2 * @abbreviations.count())
 }
 
-fn Table.has_sound_histories(self) -> Bool {
+spec fn Parts.are_sound_histories(self) -> Bool {
+  @are_sound_rows() and every row in 0..@initial_offsets.size { @is_sound_history(row) }
+}
+
+spec fn Parts.are_sound_rows(self) -> Bool {
+  count = @initial_offsets.size
+  @history_bounds.has_bounds(count, @stretches.count())
+    and @lowest_offsets.size == count
+    and @lowest_offsets.has_indexes(@offset_seconds.size)
+    and @highest_offsets.size == count
+    and @highest_offsets.has_indexes(@offset_seconds.size)
+}
+
+spec fn Parts.is_sound_history(self, row: Int) -> Bool {
+  opaque
+  (first, end) = (@history_bounds.value(row), @history_bounds.value(row + 1))
+  allowed = @allowed(
+    @offset_seconds.value(@lowest_offsets.value(row)),
+    @offset_seconds.value(@highest_offsets.value(row)),
+  )
+
+  @stretches.are_sound(first, end)
+    and allowed.includes(@initial_offsets.value(row))
+    and allowed.includes_all(@stretches.changes(first, end))
+}
+
+fn Parts.has_sound_histories(self) -> Bool {
+  proved require @are_sound_offsets()
+
+  claim if result { @are_sound_histories() }
+  claim never panics
+
   count = @initial_offsets.size
   offset_count = @offset_seconds.size
   has_sound_rows = count <= @places.count()
@@ -91,15 +160,13 @@ fn Table.has_sound_histories(self) -> Bool {
 
   if not has_sound_rows { return false }
   for row in 0..count {
-    (first, end) = (@history_bounds.get(row), @history_bounds.get(row + 1))
-    allowed = Allowed {
-      seconds: @offset_seconds,
-      lowest: @seconds(@lowest_offsets.get(row)),
-      highest: @seconds(@highest_offsets.get(row)),
-    }
+    invariant every done in 0..row { @is_sound_history(done) }
 
+    (first, end) = @history_bounds.range(row)
+    allowed = @allowed(@seconds(@lowest_offsets.get(row)), @seconds(@highest_offsets.get(row)))
     if not allowed.has(@initial_offsets.get(row)) { return false }
     if not @stretches.is_sound(first, end, allowed) { return false }
+    prove @is_sound_history(row)
   }
 
   true

@@ -7,8 +7,10 @@ pub module
 
 part builder, opening
 
+import cost
 import crc
 import ./format/columns { Column }
+import ./format/listing { Entry }
 import ./format/offsets { Allowed }
 import ./format/period { Period, forever }
 import ./format/stretches { Stretches, Timeline }
@@ -29,8 +31,12 @@ pub data Change { at: Int, offset: Offset }
 pub type Instants = local_time.Instants
 pub type Repeats = local_time.Repeats
 
-// A view of a table's bytes, which it borrows. FORMAT.md describes these fields.
-pub type Table {
+// A view of a table's bytes, which it borrows.
+pub type Table { parts: Parts }
+  claim @parts.are_sound()
+
+// FORMAT.md describes these fields.
+type Parts {
   abbreviations: Texts,
   areas: Texts,
   places: Texts,
@@ -46,26 +52,59 @@ pub type Table {
 }
 
 // One zone of a table. Find it once, and keep it for any number of queries.
-pub type Zone { table: read Table, timeline: Timeline, lowest_seconds: i32, highest_seconds: i32 }
+pub type Zone { parts: read Parts, timeline: Timeline, lowest_seconds: i32, highest_seconds: i32 }
+  claim @parts.are_sound_offsets()
+  claim @parts.stretches.has_timeline(@timeline)
+  claim @parts.allowed(@lowest_seconds, @highest_seconds).includes(@timeline.initial)
+  claim @parts.allowed(@lowest_seconds, @highest_seconds).includes_all(@changes())
+
+// The changes that the table stores for the zone, as a plain list.
+spec fn Zone.changes(self) -> [Entry] { @parts.stretches.changes(@timeline.first, @timeline.end) }
+
+// The number of the offset that's in force at a universal time.
+spec fn Zone.number_at(self, universal: Int) -> Int {
+  listing.offset_at(@timeline.initial, @changes(), universal)
+}
+
+// What the zone's clocks show at a universal time.
+spec fn Zone.clock_at(self, universal: Int) -> Int {
+  opaque
+  universal + @parts.offset_seconds.value(@number_at(universal))
+}
+
+// Whether an offset is the one that the table stores under a number.
+spec fn Parts.has_offset(self, number: Int, offset: Offset) -> Bool {
+  label = @offset_labels.value(number)
+  offset.seconds == @offset_seconds.value(number)
+    and offset.is_dst == (label % 2 == 1)
+    and offset.abbreviation.bytes == @abbreviations.value(label / 2)
+}
 
 // Returns the zone that has exactly this name.
 pub fn Table.zone(self, name: Str) -> Zone? {
   from self
 
   claim never allocates
+  claim never panics
+  claim terminates
 
   (area_name, place) = split_name(name)
-  area = try @areas.find(0, @areas.count(), area_name)
-  row = try @places.find(@area_bounds.get(area), @area_bounds.get(area + 1), place)
-  @history(@zone_histories.get(row))
+  area = try @parts.areas.find(0, @parts.areas.count(), area_name)
+  (start, end) = @parts.area_bounds.range(area)
+  row = try @parts.places.find(start, end, place)
+  @parts.history(@parts.zone_histories.get(row))
 }
 
 // Returns the zones' names, sorted by what's before the last slash and then by the rest.
 pub fn Table.names(self) -> List<Text> {
+  claim never panics
+  claim terminates
+
   var names = List<Text>()
-  for area in 0..@areas.count() {
-    for row in @area_bounds.get(area)..@area_bounds.get(area + 1) {
-      names.push("{@areas.get(area)}{@places.get(row)}")
+  for area in 0..@parts.areas.count() {
+    (start, end) = @parts.area_bounds.range(area)
+    for row in start..end {
+      names.push("{@parts.areas.get(area)}{@parts.places.get(row)}")
     }
   }
 
@@ -74,16 +113,23 @@ pub fn Table.names(self) -> List<Text> {
 
 // Returns the offset that's in force at a universal time.
 pub fn Zone.offset_at(self, universal: Time) -> Offset {
+  claim @parts.has_offset(@number_at(universal), result)
   claim never allocates
+  claim never panics
+  claim terminates
 
-  @table.offset(@period_at(universal).offset)
+  @parts.offset(@period_at(universal).offset)
 }
 
 // Returns what the zone's clocks show at a universal time.
 pub fn Zone.to_local(self, universal: Time) -> Int {
+  claim result == @clock_at(universal)
+  claim result == universal + @offset_at(universal).seconds
   claim never allocates
+  claim never panics
+  claim terminates
 
-  universal + @table.seconds(@period_at(universal).offset)
+  universal + @parts.seconds(@period_at(universal).offset)
 }
 
 // Returns the universal times at which the zone's clocks show a local time.
@@ -102,33 +148,62 @@ inline fn Zone.find_instants(self, local: Time, visit: fn(Int)) -> Instants {
 
 inline fn Zone.span_at(self, universal: Int) -> local_time.Span {
   period = @period_at(universal)
-  local_time.Span { seconds: @table.seconds(period.offset), end: period.end }
+  local_time.Span { seconds: @parts.seconds(period.offset), end: period.end }
 }
 
 // Returns the first change that's later than a universal time, or none if there are no more.
 pub fn Zone.next_change(self, after: Time) -> Change? {
+  claim match @changes().get(listing.count_until(@changes(), after)) {
+    some(next) => result is some(change)
+      and change.at == next.at
+      and @parts.has_offset(next.offset, change.offset)
+    none => result is none
+  }
+
+  claim if result is some(change) { change.at > after }
   claim never allocates
+  claim never panics
+  claim terminates
 
   period = @period_at(after)
   if period.end == forever { return none }
-  Change { at: period.end, offset: @table.offset(period.next_offset) }
+  Change { at: period.end, offset: @parts.offset(period.next_offset) }
 }
 
 inline fn Zone.period_at(self, universal: Int) -> Period {
-  @table.stretches.period_at(@timeline, universal)
+  spec allowed = @parts.allowed(@lowest_seconds, @highest_seconds)
+
+  claim listing.is_period_at(result, @timeline.initial, @changes(), universal)
+  claim allowed.includes(result.offset) and allowed.includes(result.next_offset)
+  claim result.end == forever or universal < result.end
+  claim (result.end == forever) == (listing.count_until(@changes(), universal) == @changes().size)
+  claim never panics
+
+  proof listing.splits_at(@changes(), universal)
+  @parts.stretches.period_at(@timeline, universal)
 }
 
-fn Table.history(self, row: Int) -> Zone {
-  (first, end) = (@history_bounds.get(row), @history_bounds.get(row + 1))
+fn Parts.history(self, row: Int) -> Zone {
+  proved require @are_sound(), 0 <= row < @initial_offsets.size
+
+  claim never panics
+
+  prove @is_sound_history(row)
+  (first, end) = @history_bounds.range(row)
   Zone {
-    table: self,
+    parts: self,
     timeline: @stretches.timeline(first, end, @initial_offsets.get(row)),
     lowest_seconds: @seconds(@lowest_offsets.get(row)),
     highest_seconds: @seconds(@highest_offsets.get(row)),
   }
 }
 
-fn Table.offset(self, number: Int) -> Offset {
+fn Parts.offset(self, number: Int) -> Offset {
+  proved require @are_sound_offsets(), 0 <= number < @offset_seconds.size
+
+  claim @has_offset(number, result)
+  claim never panics
+
   label = @offset_labels.get(number)
   Offset {
     seconds: @seconds(number),
@@ -137,7 +212,11 @@ fn Table.offset(self, number: Int) -> Offset {
   }
 }
 
-inline fn Table.seconds(self, offset: Int) -> i32 { i32(@offset_seconds.get(offset)) }
+inline fn Parts.seconds(self, offset: Int) -> i32 { i32(@offset_seconds.get(offset)) }
+
+inline fn Parts.allowed(self, lowest: Int, highest: Int) -> Allowed {
+  Allowed { seconds: @offset_seconds, lowest, highest }
+}
 
 // Splits a name after its last slash, so that an area such as "Europe/" is stored only once.
 fn split_name(name: Str) -> (Str, Str) {

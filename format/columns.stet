@@ -240,8 +240,12 @@ pub inline fn Column.get(self, row: Int) -> Int {
 }
 
 // Whether every number is the position of one of `count` things.
+pub spec fn Column.has_indexes(self, count: Int) -> Bool {
+  every row in 0..@size { 0 <= @value(row) < count }
+}
+
 pub fn Column.holds_indexes(self, count: Int) -> Bool {
-  claim result == every row in 0..@size { 0 <= @value(row) < count }
+  claim result == @has_indexes(count)
   claim never panics
 
   for row in 0..@size {
@@ -256,7 +260,7 @@ pub spec fn Column.has_bounds(self, count: Int, total: Int) -> Bool {
   @size == count + 1
     and @value(0) == 0
     and @value(count) == total
-    and every row in 0..count { @value(row) <= @value(row + 1) }
+    and every row in 0..count { 0 <= @value(row) <= @value(row + 1) <= total }
 }
 
 pub fn Column.holds_bounds(self, count: Size, total: Int) -> Bool {
@@ -265,11 +269,14 @@ pub fn Column.holds_bounds(self, count: Size, total: Int) -> Bool {
 
   if @size != count + 1 or @get(0) != 0 or @get(count) != total { return false }
   for row in 0..count {
-    if @get(row) > @get(row + 1) { return false }
+    if not (0 <= @get(row) <= @get(row + 1) <= total) { return false }
   }
 
   true
 }
+
+// Returns a row's range, in a column of bounds.
+pub inline fn Column.range(self, row: Int) -> (Int, Int) { (@get(row), @get(row + 1)) }
 
 pub spec fn Column.is_sorted(self, start: Int, end: Int) -> Bool {
   every later in start..end {

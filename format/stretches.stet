@@ -120,6 +120,7 @@ pub spec fn Stretches.has_timeline(self, timeline: Timeline) -> Bool {
     else Entry { at: Int.min_value(), offset: timeline.initial }
 
   @are_sound(timeline.first, timeline.end)
+    and last.at < 1 << 55
     and timeline.last_change == last.at
     and timeline.last_offset == last.offset
 }
@@ -291,6 +292,7 @@ pub fn Stretches.timeline(self, first: Int, end: Int, initial: Int) -> Timeline 
     return Timeline { first, end, initial, last_change: Int.min_value(), last_offset: initial }
   }
 
+  proof spans_rows(self, first, end)
   (last_change, last_offset) = @last_change(end - 1)
   prove @changes(first, end) == @changes(first, end - 1) + @row_changes(end - 1)
   Timeline { first, end, initial, last_change, last_offset }
