@@ -1,4 +1,5 @@
-// Finds when a clock showed a local time, given a way to look up its periods.
+// Finds when a zone's clocks showed a local time.
+part of packedzones
 
 // When a zone's clocks showed a local time, as universal times.
 pub type Instants =
@@ -13,90 +14,76 @@ pub type Instants =
 // A local time that happened three times or more.
 pub data Repeats { first: Int, last: Int, count: Int }
 
-// From the time that was asked about until `end`, the clock shows universal time plus `seconds`.
-pub data Span { seconds: i32, end: Int }
+// The universal times at which the clocks show a local time, earliest first. No offset is as far
+// from 0 as 2^32 seconds.
+pub spec fn Zone.instants(self, local: Int) -> [Int] { @instants_before(local, local + (1 << 32)) }
 
-// Also calls `visit` with each instant, earliest first. Only the times that are within the clock's
-// range of offsets from the local time can show it, and they're usually all in one span.
-pub inline fn find(
-  local: Int,
-  lowest: i32,
-  highest: i32,
-  span_at: pure fn(Int) -> Span,
-  visit: fn(Int),
-) -> Instants {
-  require -(1 << 62) <= local <= 1 << 62
+spec fn Zone.instants_before(self, local: Int, end: Int) -> [Int] {
+  opaque
+  range_list(local - (1 << 32), end).filter(time => @clock_at(time) == local)
+}
 
-  // The offsets are in the range that was given, and each lasts as long as its span says.
-  spec is_clock = every time: Int {
-    span = span_at(time)
-    lowest <= span.seconds <= highest
-      and (time < span.end or time == Int.max_value())
-      and every later in time..span.end { span_at(later).seconds == span.seconds }
+// Whether the clocks were behind a local time until `jump`, and ahead of it at that second.
+spec fn Zone.jumps_over(self, local: Int, jump: Int) -> Bool {
+  @clock_at(jump) > local and every time: Int {
+    if time < jump { @clock_at(time) < local }
+  }
+}
+
+// Also calls `visit` with each instant, earliest first. Only the times that are within the zone's
+// range of offsets from the local time can show it, and they're usually all in one period.
+inline fn Zone.find_instants(self, local: Time, visit: fn(Int)) -> Instants {
+  spec instants = @instants(local)
+
+  claim match result {
+    :skipped(jump) => instants == [] and @jumps_over(local, jump)
+    :once(only) => instants == [only]
+    :twice(earlier, later) => instants == [earlier, later]
+    :many(repeats) => repeats.count == instants.size > 2
+      and repeats.first == instants[0]
+      and repeats.last == instants[instants.size - 1]
   }
 
-  // The answer has every instant that shows the local time, and no other.
-  claim if is_clock {
-    every time: Int {
-      is_shown = shows(span_at, time, local)
-      match result {
-        :skipped(_) => not is_shown
-        :once(only) => is_shown == (time == only)
-        :twice(earlier, later) => earlier < later and is_shown == (time == earlier or time == later)
-        :many(repeats) => if is_shown { repeats.first <= time <= repeats.last }
-      }
-    }
-  }
-
-  claim if is_clock and result is :many(repeats) {
-    shows(span_at, repeats.first, local)
-      and shows(span_at, repeats.last, local)
-      and any time in repeats.first + 1..repeats.last { shows(span_at, time, local) }
-  }
+  (earliest, latest) = (local - @highest_seconds, local - @lowest_seconds)
+  proof shows_nothing_outside(self, local)
 
   // This is the loop's first pass when there's no change nearby. Entering the loop costs as much
   // again as the lookup does.
-  nearest = span_at(local - highest)
-  if nearest.end > local - lowest {
+  nearest = @span_at(earliest)
+  if nearest.end > latest {
+    proof passes_span(self, local, earliest, latest + 1, nearest.seconds)
     visit(local - nearest.seconds)
     return :once(local - nearest.seconds)
   }
 
-  var start = local - highest, first = 0, last = 0, count = 0, jump: Int? = none
-  spec var before_last = 0
+  var start = earliest, first = 0, last = 0, count = 0, jump: Int? = none
   loop {
-    invariant if is_clock and count > 0 {
-      shows(span_at, first, local)
-        and shows(span_at, last, local)
-        and first <= last < start
-        and (count == 1) == (first == last)
-    }
+    spec found = @instants_before(local, start)
 
-    invariant if is_clock and count > 2 {
-      first < before_last < last and shows(span_at, before_last, local)
-    }
-
-    invariant if is_clock {
+    invariant earliest <= start <= latest and count == found.size and count <= start - earliest
+    invariant if count > 0 { first == found[0] and last == found[count - 1] }
+    invariant if count == 0 and jump is some(at) { @jumps_over(local, at) }
+    invariant if count == 0 and jump is none {
       every time: Int {
-        if time < start and shows(span_at, time, local) {
-          count > 0 and first <= time <= last and (count > 2 or time == first or time == last)
-        }
+        if time < start { @clock_at(time) < local }
       }
     }
 
-    span = span_at(start)
+    decreases latest - start
+
+    span = @span_at(start)
+    proof passes_span(self, local, start, min(span.end, latest + 1), span.seconds)
     instant = local - span.seconds
     if instant < start {
       if jump is none { jump = start }
     } else if instant < span.end {
       if count == 0 { first = instant }
-      spec before_last = last
       last = instant
       count += 1
       visit(instant)
     }
 
-    if span.end > local - lowest { break }
+    if span.end > latest { break }
     start = span.end
   }
 
@@ -108,6 +95,99 @@ pub inline fn find(
   }
 }
 
-spec fn shows(span_at: pure fn(Int) -> Span, time: Int, local: Int) -> Bool {
-  time + span_at(time).seconds == local
+// From the time that was asked about until `end`, the clocks show universal time plus `seconds`.
+data Span { seconds: i32, end: Int }
+
+inline fn Zone.span_at(self, universal: Int) -> Span {
+  claim @lowest_seconds <= result.seconds <= @highest_seconds
+  claim result.end == forever or universal < result.end
+  claim every time in universal..result.end { @clock_at(time) == time + result.seconds }
+  claim never panics
+
+  period = @period_at(universal)
+  prove every time in universal..period.end { @number_at(time) == period.offset } by {
+    listing.splits_at(@changes(), universal)
+    listing.splits_at(@changes(), time)
+  }
+
+  Span { seconds: @parts.seconds(period.offset), end: period.end }
+}
+
+pub proof fn lists_every_instant(zone: Zone, local: Int) {
+  spec instants = zone.instants(local)
+
+  claim every time: Int { instants.has(time) == (zone.clock_at(time) == local) } by {
+    stays_in_range(zone, time)
+    if zone.clock_at(time) == local {
+      times = range_list(local - (1 << 32), local + (1 << 32))
+      prove times[time - local + (1 << 32)] == time
+      prove times.has(time)
+    }
+  }
+
+  claim every later in 0..instants.size {
+    every index in 0..later { instants[index] < instants[later] }
+  }
+}
+
+// A span shows a local time at most once.
+proof fn passes_span(zone: Zone, local: Int, start: Int, end: Int, seconds: Int) {
+  require local - (1 << 32) <= start <= end
+  require every time in start..end { zone.clock_at(time) == time + seconds }
+  decreases end - start
+
+  spec instant = local - seconds
+
+  claim zone.instants_before(local, end)
+    == zone.instants_before(local, start) + if start <= instant < end { [instant] } else { [] }
+
+  if start < end {
+    passes_span(zone, local, start, end - 1, seconds)
+    passes_second(zone, local, end - 1)
+  }
+}
+
+proof fn passes_second(zone: Zone, local: Int, time: Int) {
+  require local - (1 << 32) <= time
+
+  claim zone.instants_before(local, time + 1)
+    == zone.instants_before(local, time) + if zone.clock_at(time) == local { [time] } else { [] }
+
+  prove range_list(local - (1 << 32), time + 1) == range_list(local - (1 << 32), time) + [time]
+}
+
+proof fn stays_in_range(zone: Zone, time: Int) {
+  claim zone.lowest_seconds <= zone.clock_at(time) - time <= zone.highest_seconds
+}
+
+// Before the times that are searched the clocks are behind the local time, and after them ahead.
+proof fn shows_nothing_outside(zone: Zone, local: Int) {
+  spec (earliest, latest) = (local - zone.highest_seconds, local - zone.lowest_seconds)
+
+  claim every time: Int {
+    if time < earliest { zone.clock_at(time) < local }
+  } by {
+    stays_in_range(zone, time)
+  }
+
+  claim zone.instants_before(local, earliest) == []
+  claim zone.instants(local) == zone.instants_before(local, latest + 1)
+
+  stays_in_range(zone, local)
+  passes_other_times(zone, local, local - (1 << 32), earliest)
+  passes_other_times(zone, local, latest + 1, local + (1 << 32))
+}
+
+proof fn passes_other_times(zone: Zone, local: Int, start: Int, end: Int) {
+  require local - (1 << 32) <= start <= end
+  require end <= local - zone.highest_seconds or start > local - zone.lowest_seconds
+  decreases end - start
+
+  claim zone.instants_before(local, end) == zone.instants_before(local, start)
+
+  if start < end {
+    passes_other_times(zone, local, start, end - 1)
+    stays_in_range(zone, end - 1)
+    passes_second(zone, local, end - 1)
+  }
 }

@@ -5,7 +5,7 @@
 
 pub module
 
-part builder, opening
+part builder, local_time, opening
 
 import cost
 import crc
@@ -15,7 +15,6 @@ import ./format/offsets { Allowed }
 import ./format/period { Period, forever }
 import ./format/stretches { Stretches, Timeline }
 import ./format/texts { Texts }
-import ./local_time
 import ./packing/history { History, Mark }
 import ./packing/packer { Packer }
 
@@ -27,9 +26,6 @@ pub data Offset { seconds: i32, is_dst: Bool = false, abbreviation: Str = "" }
 
 // From the universal time `at` on, the zone has this offset.
 pub data Change { at: Int, offset: Offset }
-
-pub type Instants = local_time.Instants
-pub type Repeats = local_time.Repeats
 
 // A view of a table's bytes, which it borrows.
 pub type Table { parts: Parts }
@@ -134,22 +130,34 @@ pub fn Zone.to_local(self, universal: Time) -> Int {
 
 // Returns the universal times at which the zone's clocks show a local time.
 pub fn Zone.to_universal(self, local: Time) -> Instants {
-  claim never allocates
+  // The answer has every instant that shows the local time, and no other.
+  claim every time: Int {
+    is_shown = @clock_at(time) == local
+    match result {
+      :skipped(_) => not is_shown
+      :once(only) => is_shown == (time == only)
+      :twice(earlier, later) => earlier < later and is_shown == (time == earlier or time == later)
+      :many(repeats) => if is_shown { repeats.first <= time <= repeats.last }
+    }
+  }
 
+  claim if result is :skipped(jump) { @jumps_over(local, jump) }
+  claim if result is :many(repeats) {
+    repeats.count == @instants(local).size > 2
+      and @clock_at(repeats.first) == local
+      and @clock_at(repeats.last) == local
+  }
+
+  claim never allocates
+  claim never panics
+  claim terminates
+
+  proof lists_every_instant(self, local)
   @find_instants(local, _ => {})
 }
 
 // Calls `visit` with each universal time at which the clocks show a local time, earliest first.
 pub fn Zone.each_instant(self, local: Time, visit: fn(Int)) { _ = @find_instants(local, visit) }
-
-inline fn Zone.find_instants(self, local: Time, visit: fn(Int)) -> Instants {
-  local_time.find(local, @lowest_seconds, @highest_seconds, time => @span_at(time), visit)
-}
-
-inline fn Zone.span_at(self, universal: Int) -> local_time.Span {
-  period = @period_at(universal)
-  local_time.Span { seconds: @parts.seconds(period.offset), end: period.end }
-}
 
 // Returns the first change that's later than a universal time, or none if there are no more.
 pub fn Zone.next_change(self, after: Time) -> Change? {
