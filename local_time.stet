@@ -77,6 +77,8 @@ inline fn Zone.find_instants(self, local: Time, visit: fn(Int)) -> Instants {
     if instant < start {
       if jump is none { jump = start }
     } else if instant < span.end {
+      proof comes_first(self, local, min(span.end, latest + 1))
+      prove count < instants.size and instants[count] == instant
       if count == 0 { first = instant }
       last = instant
       count += 1
@@ -154,6 +156,18 @@ proof fn passes_second(zone: Zone, local: Int, time: Int) {
     == zone.instants_before(local, time) + if zone.clock_at(time) == local { [time] } else { [] }
 
   prove range_list(local - (1 << 32), time + 1) == range_list(local - (1 << 32), time) + [time]
+}
+
+proof fn comes_first(zone: Zone, local: Int, end: Int) {
+  require local - (1 << 32) <= end <= local + (1 << 32)
+  decreases local + (1 << 32) - end
+
+  claim zone.instants_before(local, end).is_prefix_of(zone.instants(local))
+
+  if end < local + (1 << 32) {
+    comes_first(zone, local, end + 1)
+    passes_second(zone, local, end)
+  }
 }
 
 proof fn stays_in_range(zone: Zone, time: Int) {
