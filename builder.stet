@@ -25,6 +25,38 @@ pub type Builder {
   histories: Map<History, Int>,
   zone_histories: Map<Text, Int>,
 }
+  claim every number, entry in @abbreviations.entry_list() { entry.value == number }
+  claim every number, entry in @offsets.entry_list() { entry.value == number }
+  claim every number, entry in @histories.entry_list() { entry.value == number }
+
+// Whether the builder has a zone of this name, with exactly this history.
+pub spec fn Builder.has_zone(self, name: Str, initial: Offset, changes: [Change]) -> Bool {
+  opaque
+  row = @zone_histories.get(name) else return false
+  entry = @histories.entry_list().get(row) else return false
+  @has_offset(entry.key.initial, initial) and @has_changes(entry.key.marks, changes)
+}
+
+spec fn Builder.has_changes(self, marks: [Mark], changes: [Change]) -> Bool {
+  marks.size == changes.size and every index, mark in marks {
+    mark.at == changes[index].at <= latest_change
+      and @has_offset(mark.offset, changes[index].offset)
+  }
+}
+
+spec fn Builder.has_offset(self, number: Int, offset: Offset) -> Bool {
+  stored = @offsets.entry_list().get(number) else return false
+  abbreviation = @abbreviations.entry_list().get(stored.key.label / 2) else return false
+  offset.seconds == stored.key.seconds
+    and Int(offset.is_dst) == stored.key.label % 2
+    and offset.abbreviation == abbreviation.key
+}
+
+// Whether every offset keeps the number that it had.
+spec fn Builder.extends(self, earlier: Builder) -> Bool {
+  earlier.abbreviations.entry_list().is_prefix_of(@abbreviations.entry_list())
+    and earlier.offsets.entry_list().is_prefix_of(@offsets.entry_list())
+}
 
 // The label is twice the abbreviation's number, plus 1 for daylight saving time.
 data StoredOffset { seconds: Int, label: Int }
@@ -36,6 +68,23 @@ pub fn Builder.new() -> Builder {
 // Adds a zone, which has the offset `initial` until its first change, and keeps its last offset for
 // good. Each change has to be later than the one before.
 pub fn Builder.add(edit self, name: Str, initial: Offset, changes: [Change]) fails InvalidZone {
+  spec is_in_range = every change in changes { earliest_change <= change.at <= latest_change }
+  spec is_in_order = every index in 1..changes.size { changes[index - 1].at < changes[index].at }
+
+  claim succeeds == (is_in_range and is_in_order and not (old @zone_histories).has(name))
+  claim if succeeds { @has_zone(name, initial, changes) } else { identical(self, old self) }
+
+  // The zones that were added before are left as they were.
+  claim every other: Text {
+    every its_initial: Offset {
+      every its_changes: List<Change> {
+        if (old self).has_zone(other, its_initial, its_changes) {
+          @has_zone(other, its_initial, its_changes)
+        }
+      }
+    }
+  }
+
   if @zone_histories.has(name) { fail :duplicate_name }
   for index, change in changes {
     if not (earliest_change <= change.at <= latest_change) { fail :out_of_range(index) }
@@ -43,7 +92,12 @@ pub fn Builder.add(edit self, name: Str, initial: Offset, changes: [Change]) fai
   }
 
   var history = History { initial: @offset_number(initial), marks: [] }
-  for change in changes {
+  for done, change in changes {
+    invariant @extends(old self) and @has_offset(history.initial, initial)
+    invariant identical(@histories, old @histories)
+      and identical(@zone_histories, old @zone_histories)
+    invariant @has_changes(history.marks, changes[..done])
+
     history.marks.push(Mark { at: change.at, offset: @offset_number(change.offset) })
   }
 
@@ -52,6 +106,9 @@ pub fn Builder.add(edit self, name: Str, initial: Offset, changes: [Change]) fai
 }
 
 fn Builder.offset_number(edit self, offset: Offset) -> Int {
+  claim @has_offset(result, offset) and @extends(old self)
+  claim identical(@histories, old @histories) and identical(@zone_histories, old @zone_histories)
+
   abbreviation_count = @abbreviations.size
   abbreviation = @abbreviations.get_or_insert(offset.abbreviation, abbreviation_count)
   stored = StoredOffset { seconds: offset.seconds, label: 2 * abbreviation + Int(offset.is_dst) }
