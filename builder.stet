@@ -39,8 +39,7 @@ pub spec fn Builder.has_zone(self, name: Str, initial: Offset, changes: [Change]
 
 spec fn Builder.has_changes(self, marks: [Mark], changes: [Change]) -> Bool {
   marks.size == changes.size and every index, mark in marks {
-    mark.at == changes[index].at <= latest_change
-      and @has_offset(mark.offset, changes[index].offset)
+    mark.at == changes[index].at and @has_offset(mark.offset, changes[index].offset)
   }
 }
 
@@ -119,7 +118,19 @@ fn Builder.offset_number(edit self, offset: Offset) -> Int {
 // Returns the table of the zones that have been added. The same calls always give the same bytes.
 // It reads each zone back first, so that a bug here is a panic and not a wrong clock on a device.
 pub fn Builder.build(self) -> List<u8> {
-  claim @reads_back(result)
+  // The table opens, and has each zone's history exactly.
+  claim Table.open(result) succeeds
+  claim every name: Text {
+    every initial: Offset {
+      every changes: List<Change> {
+        if @has_zone(name, initial, changes) {
+          Table.open(result).zone(name) is some(zone) and zone.is_exactly(initial, changes)
+        }
+      }
+    }
+  } by {
+    gives_back(self, Table.open(result), name, initial, changes)
+  }
 
   bytes = @write()
   if not @reads_back(bytes) {
@@ -127,50 +138,6 @@ pub fn Builder.build(self) -> List<u8> {
   }
 
   bytes
-}
-
-// Whether the table has the builder's offsets and zones, and no other zone.
-fn Builder.reads_back(self, bytes: [u8]) -> Bool {
-  table = Table.open(bytes) catch _ { return false }
-  if table.parts.places.count() != @zone_histories.size or not @has_same_offsets(table) {
-    return false
-  }
-
-  histories = @histories.keys()
-  for name, row in @zone_histories {
-    zone = table.zone(name) else return false
-    if not zone.has_history(histories[row]) { return false }
-  }
-
-  true
-}
-
-// Whether each offset's number means the same in the table as it does here.
-fn Builder.has_same_offsets(self, table: Table) -> Bool {
-  if table.parts.offset_seconds.size != @offsets.size { return false }
-  abbreviations = @abbreviations.keys()
-  for number, stored in @offsets.keys() {
-    offset = table.parts.offset(number)
-    is_same = offset.seconds == stored.seconds
-      and Int(offset.is_dst) == stored.label % 2
-      and offset.abbreviation == abbreviations[stored.label / 2]
-
-    if not is_same { return false }
-  }
-
-  true
-}
-
-// Whether the zone has exactly these changes, and none before, between or after them.
-fn Zone.has_history(self, history: History) -> Bool {
-  var time = earliest_change - 1, offset = history.initial
-  for mark in history.marks {
-    period = Period { offset, end: mark.at, next_offset: mark.offset }
-    if @period_at(time) != period { return false }
-    (time, offset) = (mark.at, mark.offset)
-  }
-
-  @period_at(time) == Period.endless(offset)
 }
 
 fn Builder.write(self) -> List<u8> {

@@ -5,7 +5,7 @@
 
 pub module
 
-part builder, local_time, opening
+part builder, local_time, opening, read_back
 
 import cost
 import crc
@@ -57,6 +57,16 @@ pub type Zone { parts: read Parts, timeline: Timeline, lowest_seconds: i32, high
 // The changes that the table stores for the zone, as a plain list.
 spec fn Zone.changes(self) -> [Entry] { @parts.stretches.changes(@timeline.first, @timeline.end) }
 
+// Whether the zone has exactly this history.
+pub spec fn Zone.is_exactly(self, initial: Offset, changes: [Change]) -> Bool {
+  @parts.has_offset(@timeline.initial, initial)
+    and @changes().size == changes.size
+    and every index, change in changes {
+      @changes()[index].at == change.at
+        and @parts.has_offset(@changes()[index].offset, change.offset)
+    }
+}
+
 // The number of the offset that's in force at a universal time.
 spec fn Zone.number_at(self, universal: Int) -> Int {
   listing.offset_at(@timeline.initial, @changes(), universal)
@@ -80,6 +90,7 @@ spec fn Parts.has_offset(self, number: Int, offset: Offset) -> Bool {
 pub fn Table.zone(self, name: Str) -> Zone? {
   from self
 
+  claim if result is some(zone) { identical(zone.parts, @parts) }
   claim never allocates
   claim never panics
   claim terminates
@@ -194,6 +205,7 @@ inline fn Zone.period_at(self, universal: Int) -> Period {
 fn Parts.history(self, row: Int) -> Zone {
   proved require @are_sound(), 0 <= row < @initial_offsets.size
 
+  claim identical(result.parts, self)
   claim never panics
 
   prove @is_sound_history(row)
@@ -224,6 +236,19 @@ inline fn Parts.seconds(self, offset: Int) -> i32 { i32(@offset_seconds.get(offs
 
 inline fn Parts.allowed(self, lowest: Int, highest: Int) -> Allowed {
   Allowed { seconds: @offset_seconds, lowest, highest }
+}
+
+// A zone that has exactly some history answers as that plain list does.
+pub proof fn answers_as_listed(zone: Zone, initial: Offset, changes: [Change], time: Time) {
+  require zone.is_exactly(initial, changes)
+
+  claim zone.offset_at(time)
+    == (changes.last_where(change => change.at <= time)?.offset else initial)
+  claim zone.next_change(time) == changes.first_where(change => change.at > time)
+
+  listing.splits_at(zone.changes(), time)
+  count = listing.count_until(zone.changes(), time)
+  prove every index, change in changes { (change.at <= time) == (index < count) }
 }
 
 // Splits a name after its last slash, so that an area such as "Europe/" is stored only once.

@@ -121,6 +121,7 @@ pub spec fn Stretches.has_timeline(self, timeline: Timeline) -> Bool {
 
   @are_sound(timeline.first, timeline.end)
     and last.at < 1 << 55
+    and every change in @changes(timeline.first, timeline.end) { change.at >= -(1 << 55) }
     and timeline.last_change == last.at
     and timeline.last_offset == last.offset
 }

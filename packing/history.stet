@@ -1,6 +1,7 @@
 // A zone's history as the builder keeps it, with a number in place of each offset.
+import ../format/columns { Value }
 
-pub data Mark { at: Int, offset: Int }
+pub data Mark { at: Value, offset: Int }
 pub data History { initial: Int, marks: List<Mark> }
 
 // Returns the offset that a mark replaces.

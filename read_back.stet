@@ -1,0 +1,121 @@
+// Checks a finished table against the builder that wrote it.
+part of packedzones
+
+// Whether the table has the builder's offsets and zones, and no other zone.
+fn Builder.reads_back(self, bytes: [u8]) -> Bool {
+  claim if result { Table.open(bytes) returns table and @is_in(table) }
+
+  table = Table.open(bytes) catch _ { return false }
+  table.parts.places.count() == @zone_histories.size
+    and @has_same_offsets(table.parts)
+    and @has_same_zones(table)
+}
+
+spec fn Builder.is_in(self, table: Table) -> Bool {
+  @offsets_are_in(table.parts) and @zones_are_in(table)
+}
+
+spec fn Builder.offsets_are_in(self, parts: Parts) -> Bool {
+  every number in 0..@offsets.size {
+    every offset: Offset {
+      if @has_offset(number, offset) { parts.has_offset(number, offset) }
+    }
+  }
+}
+
+spec fn Builder.zones_are_in(self, table: Table) -> Bool {
+  every name, row in @zone_histories { @zone_is_in(table, name, row) }
+}
+
+spec fn Builder.zone_is_in(self, table: Table, name: Str, row: Int) -> Bool {
+  table.zone(name) is some(zone)
+    and @histories.entry_list().get(row) is some(entry)
+    and zone.stores(entry.key)
+}
+
+// Whether each offset's number means the same in the table as it does here.
+fn Builder.has_same_offsets(self, parts: Parts) -> Bool {
+  proved require parts.are_sound_offsets()
+
+  claim if result { @offsets_are_in(parts) }
+
+  if parts.offset_seconds.size != @offsets.size { return false }
+  abbreviations = @abbreviations.keys()
+  for number, stored in @offsets.keys() {
+    invariant every done in 0..number {
+      every offset: Offset {
+        if @has_offset(done, offset) { parts.has_offset(done, offset) }
+      }
+    }
+
+    found = parts.offset(number)
+    is_same = found.seconds == stored.seconds
+      and Int(found.is_dst) == stored.label % 2
+      and found.abbreviation == abbreviations[stored.label / 2]
+
+    if not is_same { return false }
+  }
+
+  true
+}
+
+fn Builder.has_same_zones(self, table: Table) -> Bool {
+  claim if result { @zones_are_in(table) }
+
+  histories = @histories.keys()
+  for name, row in @zone_histories {
+    zone = table.zone(name) else return false
+    if not zone.has_history(histories[row]) { return false }
+  }
+
+  true
+}
+
+spec fn Zone.stores(self, history: History) -> Bool {
+  @timeline.initial == history.initial
+    and @changes().size == history.marks.size
+    and @starts_with(history.marks)
+}
+
+spec fn Zone.starts_with(self, marks: [Mark]) -> Bool {
+  every index, mark in marks {
+    @changes().get(index) == Entry { at: mark.at, offset: mark.offset }
+  }
+}
+
+// Whether the zone has exactly these changes, and none before, between or after them. A lookup
+// gives the first change after a time, so it's enough to ask at the start of each period.
+fn Zone.has_history(self, history: History) -> Bool {
+  claim if result { @stores(history) }
+
+  var time = earliest_change - 1, offset = history.initial
+  proof listing.splits_at(@changes(), time)
+  for done, mark in history.marks {
+    invariant listing.count_until(@changes(), time) == done and @starts_with(history.marks[..done])
+    invariant history.initial == if done == 0 { offset } else { @timeline.initial }
+
+    period = Period { offset, end: mark.at, next_offset: mark.offset }
+    if @period_at(time) != period { return false }
+    proof listing.splits_at(@changes(), mark.at)
+    (time, offset) = (mark.at, mark.offset)
+  }
+
+  @period_at(time) == Period.endless(offset)
+}
+
+proof fn gives_back(builder: Builder, table: Table, name: Str, initial: Offset, changes: [Change]) {
+  require builder.is_in(table), builder.has_zone(name, initial, changes)
+
+  claim table.zone(name) is some(zone) and zone.is_exactly(initial, changes)
+
+  row = builder.zone_histories[name]
+  history = builder.histories.entry_list()[row].key
+  prove builder.zone_is_in(table, name, row)
+  prove builder.has_offset(history.initial, initial) and builder.has_changes(history.marks, changes)
+  prove table.parts.has_offset(history.initial, initial)
+  prove every index, mark in history.marks {
+    table.parts.has_offset(mark.offset, changes[index].offset)
+  } by {
+    prove builder.has_offset(mark.offset, changes[index].offset)
+  }
+}
