@@ -19,6 +19,11 @@ InvalidTable is Shown {
 // Returns a view of the bytes that `Builder.build` wrote. It reads the whole table once to check
 // it, so keep the result.
 pub fn Table.open(bytes: [u8]) -> Table fails InvalidTable {
+  claim if succeeds {
+    bytes.starts_with(signature)
+      and bytes.le32(bytes.size - 4) == crc.crc32(0, bytes[..bytes.size - 4])
+  }
+
   claim never allocates
   claim never panics
   claim terminates
@@ -102,8 +107,10 @@ spec fn Parts.are_sound_offsets(self) -> Bool {
 }
 
 fn Parts.has_sound_offsets(self, table_size: Size) -> Bool {
-  claim if result { @are_sound_offsets() }
-  claim cost.steps() <= 32 * table_size + 8
+  claim if result {
+    @are_sound_offsets() and @offset_seconds.size <= 8 * table_size
+  }
+
   claim never panics
 
   // Offsets all differ, so each takes at least a bit. A larger count would only keep these loops

@@ -7,7 +7,6 @@ pub module
 
 part builder, local_time, opening, read_back
 
-import cost
 import crc
 import ./format/columns { Column }
 import ./format/listing { Entry }

@@ -65,13 +65,13 @@ spec fn is_written_with(
     }
 }
 
+// Appends a column. Each number has to be a Value.
 pub fn put(edit out: List<u8>, values: [Int]) {
-  require values.all(value => -(1 << 55) <= value < 1 << 55)
-
   claim out.starts_with(old out) and is_written(out, old out.size, out.size, values)
 
-  smallest = values.min() else 0
-  width = u64((values.max() else 0) - smallest).bit_width()
+  smallest: Value = values.min() else 0
+  largest: Value = values.max() else 0
+  width = u64(largest - smallest).bit_width()
   leb128.put(edit out, u64(values.size))
   leb128.put_zigzag(edit out, smallest)
   out.push(u8(width))

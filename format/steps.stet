@@ -34,6 +34,9 @@ pub spec fn first_step(bytes: [u8]) -> Step {
   }
 }
 
+// No gap needs seven bytes of half hours.
+spec fn is_valid_head(head: u8) -> Bool { head % 32 != 31 }
+
 spec fn number_in(bytes: [u8], at: Int, size: Int) -> Int {
   if 0 <= at <= at + size <= bytes.size { little_endian(bytes[at..at + size]) } else { 0 }
 }
@@ -43,7 +46,7 @@ pub fn put(edit out: List<u8>, gap: Int, offset: Int?) {
   require 0 < gap < 1 << 56, 0 <= (offset else 0) < 1 << 56
 
   // Wherever its bytes are put, it reads back as it was written.
-  claim out.starts_with(old out)
+  claim out.starts_with(old out) and out.size > old out.size and is_valid_head(out[old out.size])
   claim every rest: List<u8> {
     found = first_step(out[old out.size..] + rest)
     found.gap == gap and found.offset == offset and found.size == out.size - old out.size
@@ -67,6 +70,7 @@ fn byte_size(number: Int) -> Int {
   require 0 <= number < 1 << 56
 
   claim 1 <= result <= 7 and number < 1 << (8 * result)
+  claim if number < 1 << 48 { result < 7 }
 
   max(1, (u64(number).bit_width() + 7) / 8)
 }
@@ -107,7 +111,7 @@ pub spec fn State.next(self, bytes: [u8]) -> State {
 pub spec fn State.can_step(self, bytes: [u8]) -> Bool {
   0 <= @position <= bytes.size - reach
     and -(1 << 56) <= @time <= 1 << 56
-    and bytes[@position] % 32 != 31
+    and is_valid_head(bytes[@position])
 }
 
 // Whether the bytes hold a step here that `after_step` can take without overflow.
@@ -116,8 +120,6 @@ pub fn Cursor.can_step(self, bytes: [u8]) -> Bool {
   claim never panics
 
   if not (0 <= @position <= bytes.size - reach and -(1 << 56) <= @time <= 1 << 56) { return false }
-
-  // No gap needs seven bytes of half hours.
   bytes[@position] & 0b11111 != 0b11111
 }
 

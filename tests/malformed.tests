@@ -77,6 +77,15 @@ test "more offsets than the table has bits are refused, without a look at each" 
   expect_malformed(Parts { blank_offsets: each(bits + 1, 1 << 56) })
 }
 
+test "more histories than zones are refused, since empty ones take no room" {
+  expect_malformed(Parts {
+    history_bounds: [0, 2, 2, 2],
+    initial_offsets: [0, 0, 0],
+    lowest_offsets: [0, 0, 0],
+    highest_offsets: [1, 0, 0],
+  })
+}
+
 test "names that a search could miss are refused" {
   expect_malformed(
     each(
