@@ -6,7 +6,8 @@
 //   1 byte     the width in bits, from 0 to 56
 //   the rest   each number less the smallest, lowest bit first, padded with zeros to a whole byte
 import leb128
-import cursor/low_bits { bit_at, number_at, written_bit, written_number }
+import cursor/low_bits { number_at }
+import ./bits
 
 // A number that starts anywhere in a byte still ends within a 64-bit load.
 const max_width = 56
@@ -76,122 +77,8 @@ pub fn put(edit out: List<u8>, values: [Int]) {
   leb128.put_zigzag(edit out, smallest)
   out.push(u8(width))
   prove out == old out + header(values.size, smallest, width)
-  put_bits(edit out, values, smallest, width)
+  bits.put(edit out, values.map(value => u64(value - smallest)), width)
   prove is_written_with(out, old out.size, out.size, values, smallest, width)
-}
-
-fn put_bits(edit out: List<u8>, values: [Int], smallest: Value, width: Width) {
-  proved require every value in values { 0 <= value - smallest < 1 << width }
-  spec start = old out.size
-
-  claim out.size == start + (values.size * width + 7) / 8 and out[..start] == old out
-  claim every row, value in values {
-    number_at(out, 8 * start + row * width, width) == value - smallest
-  }
-
-  var pending = u64(0), pending_bits = 0
-  for done, value in values {
-    invariant 0 <= pending_bits < 8 and low_bits.is_clean_word(pending, pending_bits)
-    invariant 8 * out.size + pending_bits == 8 * start + done * width
-    invariant start <= out.size and out[..start] == old out
-    invariant every row in 0..done {
-      written_number(out, out.size, pending, 8 * start + row * width, width)
-        == values[row] - smallest
-    }
-
-    spec (was_out, was_pending, end) = (out, pending, 8 * out.size + pending_bits)
-    proof low_bits.append_keeps_bits(
-      out,
-      out.size,
-      pending,
-      pending_bits,
-      u64(value - smallest),
-      width,
-    )
-    pending |= u64(value - smallest) << pending_bits
-    prove pending
-      == low_bits.word_with_bits(was_pending, pending_bits, u64(value - smallest), width)
-    pending_bits += width
-    spec full = pending
-    flush(edit out, edit pending, edit pending_bits)
-    proof low_bits.matching_bits_give_same_number(
-      out,
-      out.size,
-      pending,
-      was_out,
-      was_out.size,
-      full,
-      end + width,
-      end,
-      width,
-    )
-    prove every row in 0..done {
-      written_number(out, out.size, pending, 8 * start + row * width, width)
-        == values[row] - smallest
-    } by {
-      prove row * width + width <= done * width
-      low_bits.matching_bits_give_same_number(
-        out,
-        out.size,
-        pending,
-        was_out,
-        was_out.size,
-        was_pending,
-        end,
-        8 * start + row * width,
-        width,
-      )
-    }
-  }
-
-  spec whole = out
-  if pending_bits > 0 { out.push(u8(pending)) }
-  prove every i in 0..8 * whole.size + pending_bits {
-    bit_at(out, i) == written_bit(whole, whole.size, pending, i)
-  }
-
-  prove every row in 0..values.size {
-    number_at(out, 8 * start + row * width, width) == values[row] - smallest
-  } by {
-    prove row * width + width <= values.size * width
-    low_bits.written_number_reads_back(
-      out,
-      whole,
-      whole.size,
-      pending,
-      8 * start + row * width,
-      width,
-    )
-  }
-}
-
-// Moves the whole bytes of `pending` to `out`.
-fn flush(edit out: List<u8>, edit pending: u64, edit pending_bits: Int) {
-  proved require low_bits.is_clean_word(pending, pending_bits)
-  spec start = old out.size
-  spec end = 8 * start + old pending_bits
-
-  claim 0 <= pending_bits < 8 and low_bits.is_clean_word(pending, pending_bits)
-  claim 8 * out.size + pending_bits == end and out[..start] == old out
-  claim low_bits.written_bits_match(out, out.size, pending, old out, start, old pending, end)
-
-  while pending_bits >= 8 {
-    invariant low_bits.is_clean_word(pending, pending_bits)
-    invariant start <= out.size and 8 * out.size + pending_bits == end and out[..start] == old out
-    invariant low_bits.written_bits_match(out, out.size, pending, old out, start, old pending, end)
-
-    proof low_bits.flush_keeps_bits(
-      out + [u8.wrap(pending)],
-      out,
-      out.size,
-      pending,
-      pending_bits,
-      1,
-    )
-    out.push(u8.wrap(pending))
-    pending >>= 8
-    pending_bits -= 8
-  }
 }
 
 // Finds the column that starts at `at`, and moves `at` past it. Returns none unless it's all there,
