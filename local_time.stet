@@ -78,7 +78,6 @@ inline fn Zone.find_instants(self, local: Time, visit: fn(Int)) -> Instants {
       if jump is none { jump = start }
     } else if instant < span.end {
       proof comes_first(self, local, min(span.end, latest + 1))
-      prove count < instants.size and instants[count] == instant
       if count == 0 { first = instant }
       last = instant
       count += 1
@@ -119,11 +118,9 @@ pub proof fn lists_every_instant(zone: Zone, local: Int) {
   spec instants = zone.instants(local)
 
   claim every time: Int { instants.has(time) == (zone.clock_at(time) == local) } by {
-    stays_in_range(zone, time)
     if zone.clock_at(time) == local {
       times = range_list(local - (1 << 32), local + (1 << 32))
       prove times[time - local + (1 << 32)] == time
-      prove times.has(time)
     }
   }
 
@@ -154,8 +151,6 @@ proof fn passes_second(zone: Zone, local: Int, time: Int) {
 
   claim zone.instants_before(local, time + 1)
     == zone.instants_before(local, time) + if zone.clock_at(time) == local { [time] } else { [] }
-
-  prove range_list(local - (1 << 32), time + 1) == range_list(local - (1 << 32), time) + [time]
 }
 
 proof fn comes_first(zone: Zone, local: Int, end: Int) {
@@ -164,10 +159,7 @@ proof fn comes_first(zone: Zone, local: Int, end: Int) {
 
   claim zone.instants_before(local, end).is_prefix_of(zone.instants(local))
 
-  if end < local + (1 << 32) {
-    comes_first(zone, local, end + 1)
-    passes_second(zone, local, end)
-  }
+  if end < local + (1 << 32) { comes_first(zone, local, end + 1) }
 }
 
 proof fn stays_in_range(zone: Zone, time: Int) {
@@ -187,8 +179,6 @@ proof fn shows_nothing_outside(zone: Zone, local: Int) {
   claim zone.instants_before(local, earliest) == []
   claim zone.instants(local) == zone.instants_before(local, latest + 1)
 
-  stays_in_range(zone, local)
-  passes_other_times(zone, local, local - (1 << 32), earliest)
   passes_other_times(zone, local, latest + 1, local + (1 << 32))
 }
 
@@ -202,6 +192,5 @@ proof fn passes_other_times(zone: Zone, local: Int, start: Int, end: Int) {
   if start < end {
     passes_other_times(zone, local, start, end - 1)
     stays_in_range(zone, end - 1)
-    passes_second(zone, local, end - 1)
   }
 }

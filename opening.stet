@@ -173,7 +173,6 @@ fn Parts.has_sound_histories(self) -> Bool {
     allowed = @allowed(@seconds(@lowest_offsets.get(row)), @seconds(@highest_offsets.get(row)))
     if not allowed.has(@initial_offsets.get(row)) { return false }
     if not @stretches.is_sound(first, end, allowed) { return false }
-    prove @is_sound_history(row)
   }
 
   true

@@ -246,8 +246,6 @@ pub proof fn answers_as_listed(zone: Zone, initial: Offset, changes: [Change], t
   claim zone.next_change(time) == changes.first_where(change => change.at > time)
 
   listing.splits_at(zone.changes(), time)
-  count = listing.count_until(zone.changes(), time)
-  prove every index, change in changes { (change.at <= time) == (index < count) }
 }
 
 // Splits a name after its last slash, so that an area such as "Europe/" is stored only once.

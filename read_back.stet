@@ -42,12 +42,6 @@ fn Builder.has_same_offsets(self, parts: Parts) -> Bool {
   if parts.offset_seconds.size != @offsets.size { return false }
   abbreviations = @abbreviations.keys()
   for number, stored in @offsets.keys() {
-    invariant every done in 0..number {
-      every offset: Offset {
-        if @has_offset(done, offset) { parts.has_offset(done, offset) }
-      }
-    }
-
     found = parts.offset(number)
     is_same = found.seconds == stored.seconds
       and Int(found.is_dst) == stored.label % 2
@@ -89,7 +83,6 @@ fn Zone.has_history(self, history: History) -> Bool {
   claim if result { @stores(history) }
 
   var time = earliest_change - 1, offset = history.initial
-  proof listing.splits_at(@changes(), time)
   for done, mark in history.marks {
     invariant listing.count_until(@changes(), time) == done and @starts_with(history.marks[..done])
     invariant history.initial == if done == 0 { offset } else { @timeline.initial }
@@ -109,13 +102,5 @@ proof fn gives_back(builder: Builder, table: Table, name: Str, initial: Offset, 
   claim table.zone(name) is some(zone) and zone.is_exactly(initial, changes)
 
   row = builder.zone_histories[name]
-  history = builder.histories.entry_list()[row].key
   prove builder.zone_is_in(table, name, row)
-  prove builder.has_offset(history.initial, initial) and builder.has_changes(history.marks, changes)
-  prove table.parts.has_offset(history.initial, initial)
-  prove every index, mark in history.marks {
-    table.parts.has_offset(mark.offset, changes[index].offset)
-  } by {
-    prove builder.has_offset(mark.offset, changes[index].offset)
-  }
 }

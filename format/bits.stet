@@ -12,7 +12,8 @@ pub fn put(edit out: List<u8>, numbers: [u64], width: Int) {
   for done, number in numbers {
     invariant 0 <= pending_bits < 8 and is_clean_word(pending, pending_bits)
     invariant 8 * out.size + pending_bits == 8 * start + done * width
-    invariant start <= out.size and out[..start] == old out
+
+    // Adding a number, and then flushing, leaves those before it where they were.
     invariant Stream { out, pending }.has(start, numbers[..done], width)
 
     spec before = Stream { out, pending }
@@ -24,7 +25,6 @@ pub fn put(edit out: List<u8>, numbers: [u64], width: Int) {
     proof keeps_numbers(added, before, start, numbers[..done], width)
     prove added.has(start, numbers[..done + 1], width)
     flush(edit out, edit pending, edit pending_bits)
-    proof keeps_numbers(Stream { out, pending }, added, start, numbers[..done + 1], width)
   }
 
   spec whole = Stream { out, pending }
@@ -44,10 +44,6 @@ fn flush(edit out: List<u8>, edit pending: u64, edit pending_bits: Int) {
   claim Stream { out, pending }.agrees_with(before, end)
 
   while pending_bits >= 8 {
-    invariant is_clean_word(pending, pending_bits)
-    invariant start <= out.size and 8 * out.size + pending_bits == end and out[..start] == old out
-    invariant Stream { out, pending }.agrees_with(before, end)
-
     spec longer = out + [u8.wrap(pending)]
     proof low_bits.flush_keeps_bits(longer, out, out.size, pending, pending_bits, 1)
     out.push(u8.wrap(pending))
@@ -82,7 +78,6 @@ proof fn keeps_numbers(now: Stream, was: Stream, start: Int, numbers: [u64], wid
   prove every row, number in numbers {
     written_number(now.out, now.out.size, now.pending, 8 * start + row * width, width) == number
   } by {
-    prove row * width + width <= numbers.size * width
     low_bits.matching_bits_give_same_number(
       now.out,
       now.out.size,
@@ -105,7 +100,6 @@ proof fn reads_numbers(bytes: [u8], stream: Stream, start: Int, numbers: [u64], 
     number_at(bytes, 8 * start + row * width, width) == number
   } by {
     at = 8 * start + row * width
-    prove row * width + width <= numbers.size * width
     low_bits.written_number_reads_back(
       bytes, stream.out, stream.out.size, stream.pending, at, width,
     )

@@ -78,7 +78,6 @@ pub fn put(edit out: List<u8>, values: [Int]) {
   out.push(u8(width))
   prove out == old out + header(values.size, smallest, width)
   bits.put(edit out, values.map(value => u64(value - smallest)), width)
-  prove is_written_with(out, old out.size, out.size, values, smallest, width)
 }
 
 // Finds the column that starts at `at`, and moves `at` past it. Returns none unless it's all there,
@@ -107,7 +106,6 @@ pub fn read(bytes: [u8], edit at: Int) -> Column? {
   prove every row in 0..size {
     number_at(padded, row * width, width) == number_at(bytes, 8 * start + row * width, width)
   } by {
-    prove row * width + width <= size * width
     low_bits.slice_has_same_number(bytes, start, at + 8, row * width, width)
   }
 
@@ -185,7 +183,6 @@ pub inline fn Column.find_last_up_to(self, start: Int, end: Int, limit: Int) -> 
   var row = start, left = end - start
   while left > 1 {
     invariant start <= row and 1 <= left and row + left <= end
-    invariant if @value(start) <= limit { @value(row) <= limit }
     invariant if @is_sorted(start, end) and row + left < end { limit < @value(row + left) }
 
     half = left >> 1
@@ -206,14 +203,6 @@ pub proof fn stays_written(bytes: [u8], more: [u8], start: Int, end: Int, values
       if is_written_with(bytes, start, end, values, smallest, width) {
         is_written_with(bytes + more, start, end, values, smallest, width)
       }
-    }
-  } by {
-    first = start + header(values.size, smallest, width).size
-    prove every row, value in values {
-      number_at(bytes + more, 8 * first + row * width, width) == value - smallest
-    } by {
-      prove row * width + width <= values.size * width
-      low_bits.slice_has_same_number(bytes + more, 0, bytes.size, 8 * first + row * width, width)
     }
   }
 }

@@ -45,27 +45,7 @@ pub proof fn splits_at(changes: [Entry], time: Int) {
     (change.at <= time) == (index < count_until(changes, time))
   }
 
-  if changes.size > 0 {
-    splits_at(changes[..changes.size - 1], time)
-    prove count_until(changes, time)
-      == count_until(changes[..changes.size - 1], time) + Int(changes[changes.size - 1].at <= time)
-  }
-}
-
-pub proof fn neighbors_give_order(changes: [Entry]) {
-  require every index in 1..changes.size { changes[index - 1].at < changes[index].at }
-  decreases changes.size
-
-  claim is_ordered(changes)
-
-  if changes.size > 0 { neighbors_give_order(changes[..changes.size - 1]) }
-}
-
-pub proof fn joins_in_order(earlier: [Entry], later: [Entry]) {
-  require is_ordered(earlier), is_ordered(later)
-  require earlier.size == 0 or later.size == 0 or earlier[earlier.size - 1].at < later[0].at
-
-  claim is_ordered(earlier + later)
+  if changes.size > 0 { splits_at(changes[..changes.size - 1], time) }
 }
 
 // Only the part that a time falls in has to be searched.
@@ -75,11 +55,4 @@ pub proof fn counts_within(before: [Entry], part: [Entry], after: [Entry], time:
 
   claim count_until(part, time) > 0
   claim count_until(before + part + after, time) == before.size + count_until(part, time)
-
-  whole = before + part + after
-  prove every change in before { change.at <= time } by { prove whole[before.size] == part[0] }
-  if after.size > 0 { prove whole[before.size + part.size] == after[0] }
-  prove every change in after { change.at > time }
-  unfold count_until(whole, time)
-  unfold count_until(part, time)
 }

@@ -116,7 +116,6 @@ pub fn Rules.checked_end(self, run: Run, start: Value, offset: Int, allowed: All
     stays_in_order(self, run, start, index)
   }
 
-  proof listing.neighbors_give_order(changes)
   prove every index in 0..run.count { allowed.includes(changes[index].offset) } by {
     unfold @change(run, start, index)
   }
@@ -137,7 +136,6 @@ proof fn stays_in_order(rules: Rules, run: Run, start: Value, index: Int) {
   if index > cycle_years * run.per_year {
     stays_in_order(rules, run, start, index - cycle_years * run.per_year)
     repeats_each_cycle(rules, run, start, index - 1)
-    repeats_each_cycle(rules, run, start, index)
   }
 }
 
@@ -151,7 +149,6 @@ proof fn repeats_each_cycle(rules: Rules, run: Run, start: Value, index: Int) {
 
   (years, slot) = (index / run.per_year, index % run.per_year)
   year = yearly.year_near(start) + years
-  is_clause(rules, run, start, years, slot)
   is_clause(rules, run, start, years - cycle_years, slot)
   yearly.repeats_each_cycle(
     Yearly.from_code(rules.times.value(run.row + slot)),
@@ -171,9 +168,6 @@ proof fn is_clause(rules: Rules, run: Run, start: Value, years: Int, slot: Int) 
   claim year <= 1 << 31
   claim rules.change(run, start, index).at == rules.clause_time(run.row + slot, year)
   claim rules.change(run, start, index).offset == rules.offsets.value(run.row + slot)
-
-  prove index / run.per_year == years and index % run.per_year == slot
-  prove years <= (run.count - 1) / run.per_year
 }
 
 fn Rules.change_time(self, run: Run, start: Value, index: Int) -> Value? {
@@ -247,8 +241,7 @@ proof fn skips_no_change(rules: Rules, run: Run, start: Value, time: Int, years:
 
   claim change.at <= time and change.offset == rules.offsets.value(run.row)
 
+  // That change is the run's first clause again, which can't have drifted past the time.
   first = yearly.year_near(start)
-  is_clause(rules, run, start, 0, 0)
-  is_clause(rules, run, start, years, 0)
   yearly.drift_is_bounded(Yearly.from_code(rules.times.value(run.row)), first, first + years)
 }

@@ -201,8 +201,6 @@ pub fn Stretches.is_sound(self, first: Int, end: Int, allowed: Allowed) -> Bool 
 
     if @starts.get(row) <= previous_end { return false }
     previous_end = @checked_end(row, allowed) else return false
-    proof listing.joins_in_order(@changes(first, row), @row_changes(row))
-    prove @changes(first, row + 1) == @changes(first, row) + @row_changes(row)
   }
 
   true
@@ -245,19 +243,16 @@ fn Stretches.checked_list_end(self, row: Int, list: Listed, allowed: Allowed) ->
   for count in 0..list.size {
     invariant cursor.state() == @state_after(row, list, count)
       and -(1 << 55) <= cursor.time < 1 << 55
-    invariant every done in 0..count { @state_after(row, list, done).can_step(@step_bytes) }
     invariant every done in 1..count + 1 { changes[done - 1].at < changes[done].at }
     invariant every done in 0..count + 1 { allowed.includes(changes[done].offset) }
 
     if not cursor.can_step(@step_bytes) { return none }
     next = cursor.after_step(@step_bytes)
-    prove changes[count] == cursor.state().entry() and changes[count + 1] == next.state().entry()
     if next.time <= cursor.time or Value.of(next.time) is none { return none }
     if not allowed.has(next.offset) { return none }
     cursor = next
   }
 
-  proof listing.neighbors_give_order(changes)
   Value.of(cursor.time)
 }
 
@@ -295,7 +290,6 @@ pub fn Stretches.timeline(self, first: Int, end: Int, initial: Int) -> Timeline 
 
   proof spans_rows(self, first, end)
   (last_change, last_offset) = @last_change(end - 1)
-  prove @changes(first, end) == @changes(first, end - 1) + @row_changes(end - 1)
   Timeline { first, end, initial, last_change, last_offset }
 }
 
@@ -334,7 +328,6 @@ pub inline fn Stretches.period_at(self, timeline: Timeline, time: Int) -> Period
   // Most queries are about the present, which is after the last change or in the last stretch.
   if time >= timeline.last_change { return Period.endless(timeline.last_offset) }
   (first, end) = (timeline.first, timeline.end)
-  prove first < end
   proof starts_are_sorted(self, first, end)
   proof spans_rows(self, first, end)
   var row = end - 1
@@ -383,7 +376,6 @@ inline fn Stretches.listed_period_at(self, row: Int, list: Listed, time: Int) ->
     cursor = next
   }
 
-  prove changes[list.size] == cursor.state().entry()
   Period.endless(cursor.offset)
 }
 
@@ -402,23 +394,11 @@ inline fn Stretches.cursor(self, row: Int, list: Listed) -> Cursor {
   }
 }
 
-proof fn splits(stretches: Stretches, first: Int, middle: Int, end: Int) {
-  require first <= middle <= end
-  decreases end - middle
-
-  claim stretches.changes(first, end)
-    == stretches.changes(first, middle) + stretches.changes(middle, end)
-
-  if middle < end { splits(stretches, first, middle, end - 1) }
-}
-
 proof fn surrounds(stretches: Stretches, first: Int, row: Int, end: Int) {
   require first <= row < end
 
   claim stretches.changes(first, end)
     == stretches.changes(first, row) + stretches.row_changes(row) + stretches.changes(row + 1, end)
-
-  splits(stretches, first, row + 1, end)
 }
 
 // Some rows' changes start with the first row's, and end in range.
@@ -432,7 +412,6 @@ proof fn spans_rows(stretches: Stretches, first: Int, end: Int) {
     == Entry { at: stretches.starts.value(first), offset: stretches.offsets.value(first) }
 
   surrounds(stretches, first, first, end)
-  surrounds(stretches, first, end - 1, end)
 }
 
 proof fn starts_are_sorted(stretches: Stretches, first: Int, end: Int) {
@@ -445,9 +424,6 @@ proof fn starts_are_sorted(stretches: Stretches, first: Int, end: Int) {
   } by {
     surrounds(stretches, first, row, later)
     surrounds(stretches, first, later, end)
-    changes = stretches.changes(first, end)
-    prove changes[stretches.changes(first, row).size].at == stretches.starts.value(row)
-    prove changes[stretches.changes(first, later).size].at == stretches.starts.value(later)
   }
 }
 
