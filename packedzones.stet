@@ -5,7 +5,7 @@
 
 pub module
 
-part builder, local_time, opening, read_back
+part builder, local_time, opening, proofs/local_time, read_back
 
 import crc
 import ./format/columns { Column }

@@ -1,5 +1,8 @@
 // A rule is the changes that come around every year, as neighboring rows of two columns. It has no
 // years of its own, so any zones that have followed it can share it.
+
+part proofs/rules
+
 import ./columns { Column, Value }
 import ./listing { Entry, count_until, is_ordered, is_period_at }
 import ./offsets { Allowed }
@@ -10,7 +13,8 @@ import ./yearly { Year, Yearly, cycle_years, max_drift, mean_year }
 pub data Clause { time: Yearly, offset: Int }
 
 // `count` changes that follow the rule of `per_year` clauses that starts at `row`. The first of
-// them is that row's, in the year in which the run starts.
+// them is that row's, in the year in which the run starts. The limits are those of a stretch's
+// columns, and keep the sums below from overflowing.
 pub data Run { row: Int, per_year: Int, count: Int }
   where per_year < 32 and row < 1 << 56 and count < 1 << 57
 
@@ -123,53 +127,6 @@ pub fn Rules.checked_end(self, run: Run, start: Value, offset: Int, allowed: All
   end
 }
 
-proof fn stays_in_order(rules: Rules, run: Run, start: Value, index: Int) {
-  require rules.can_read(run, start), 1 <= index < run.count
-  require every early in 1..min(run.count, cycle_years * run.per_year + 1) {
-    rules.change(run, start, early - 1).at < rules.change(run, start, early).at
-  }
-
-  decreases index
-
-  claim rules.change(run, start, index - 1).at < rules.change(run, start, index).at
-
-  if index > cycle_years * run.per_year {
-    stays_in_order(rules, run, start, index - cycle_years * run.per_year)
-    repeats_each_cycle(rules, run, start, index - 1)
-  }
-}
-
-proof fn repeats_each_cycle(rules: Rules, run: Run, start: Value, index: Int) {
-  require rules.can_read(run, start), cycle_years * run.per_year <= index < run.count
-
-  spec earlier = index - cycle_years * run.per_year
-
-  claim rules.change(run, start, index).at
-    == rules.change(run, start, earlier).at + cycle_years * mean_year
-
-  (years, slot) = (index / run.per_year, index % run.per_year)
-  year = yearly.year_near(start) + years
-  is_clause(rules, run, start, years - cycle_years, slot)
-  yearly.repeats_each_cycle(
-    Yearly.from_code(rules.times.value(run.row + slot)),
-    year - cycle_years,
-    year,
-  )
-}
-
-// Which change a clause makes, some years into a run.
-proof fn is_clause(rules: Rules, run: Run, start: Value, years: Int, slot: Int) {
-  spec index = years * run.per_year + slot
-
-  require rules.can_read(run, start), 0 <= years, 0 <= slot < run.per_year, index < run.count
-
-  spec year = yearly.year_near(start) + years
-
-  claim year <= 1 << 31
-  claim rules.change(run, start, index).at == rules.clause_time(run.row + slot, year)
-  claim rules.change(run, start, index).offset == rules.offsets.value(run.row + slot)
-}
-
 fn Rules.change_time(self, run: Run, start: Value, index: Int) -> Value? {
   proved require run.per_year >= 1, 0 <= run.row <= @times.size - run.per_year, 0 <= index < 1 << 62
   spec is_in_calendar = year_of(run, start, index) <= 1 << 31
@@ -231,17 +188,4 @@ pub inline fn Rules.period_at(self, run: Run, start: Value, time: Int) -> Period
   }
 
   Period.endless(@offsets.get(row))
-}
-
-proof fn skips_no_change(rules: Rules, run: Run, start: Value, time: Int, years: Int) {
-  require rules.is_sound(run, start), start <= time, 0 <= years, years * run.per_year < run.count
-  require years == 0 or start + years * mean_year + max_drift <= time
-
-  spec change = rules.change(run, start, years * run.per_year)
-
-  claim change.at <= time and change.offset == rules.offsets.value(run.row)
-
-  // That change is the run's first clause again, which can't have drifted past the time.
-  first = yearly.year_near(start)
-  yearly.drift_is_bounded(Yearly.from_code(rules.times.value(run.row)), first, first + years)
 }
