@@ -68,23 +68,42 @@ second. `to_universal` makes one more lookup for each change that's within the z
 offsets of the time, so it's slower if an invented zone has huge offsets and frequent changes.
 
 ## What's proved
-- Opening a table, finding a zone, `to_local`, `offset_at`, `to_universal` and `next_change` never
-  allocate.
+- **You get back the history that you put in, or no table.** `add` accepts exactly the zones whose
+  name is new and whose changes are in order and in range, and disturbs no other. If `build`
+  returns, its table opens and has each zone that was added. At every time, `offset_at`, `to_local`
+  and `next_change` then answer as your list does. This rests on a check that `build` makes on every
+  call. That the check never fails is only tested.
+- **Local times are exact, in any table that opens.** `to_universal` gives every instant that shows
+  a local time and no other, earlier first. It says "skipped" exactly when there's none, and names
+  the change that first took the clocks past it. For three or more, it gives the first, the last and
+  the count. `each_instant` visits each one once, earliest first.
+- **No bytes can crash it.** `open` ends without a panic on any input, and refuses a wrong
+  signature or checksum. On a table that opened, even a forged one, `zone`, `names` and every query
+  about a time within 2^62 also end without a panic. No limit on how long they take is proved.
+- **Nothing is unpacked.** Opening a table, finding a zone and the queries never allocate.
+- A column of numbers and a step read back as they were written, and the steps that a zone shares
+  are, byte for byte, the ones that it would have stored.
 - A rule's dates follow the Gregorian calendar, and land on the weekday and second that it names.
-- The steps that a zone shares are, byte for byte, the ones that it would have stored.
-- Provided that looking up a zone's offset and its next change is consistent, `to_universal` gives
-  every instant that shows a local time and no other, earlier first, and says "skipped" exactly
-  when there's none. For three or more, it gives the first and the last. The lookup itself is only
-  tested, and so are the count and which change did the skipping.
+
+The claims about `each_instant` are in proved.stet, and are proved for a `visit` that counts the
+instants or lists them. What your own `visit` does is up to you. A program that imports this package
+proves some of its claims again, which takes a few seconds the first time.
 
 ## What's checked on every call
 - A rule is compared with each change that it replaces, to the second. It's proved that the search
   for rules can't return one that failed that check.
-- `build` reads every change of every zone back from the finished bytes, and panics if one differs.
+- `build` reads every offset, and every change of every zone, back from the finished bytes, and
+  panics if one differs. It's proved that it can't return without this.
 - `open` checks the checksum, every index, and the order of every zone's changes.
 
 ## What's only tested
-- Queries agree with Stet's `zone` library at every change of every real zone, and with a plain list
-  on invented histories: regular, erratic, nearly alike, and at the ends of the ranges.
-- A table that's been altered and given a good checksum is refused, or else answers without a panic.
+- That `build` returns a table, and doesn't panic. Cutting a history into rules and steps, and
+  writing the table's parts in the right order, aren't proved. They're compared with Stet's `zone`
+  library at every change of every real zone, and with a plain list on invented histories: regular,
+  erratic, nearly alike, and at the ends of the ranges.
+- That `names` lists the zones that were added, and `zone` finds no other.
+- That the bytes are as FORMAT.md says, and that `open` refuses those that aren't, such as a table
+  with spare bytes at its end, or with a count so large that checking it would take years.
+- That the checksum notices a table that's cut short or has a flipped bit. A table that's altered
+  and given a good checksum may open, and then gives some other history.
 - That rules are found and history is shared, and the table's size.
