@@ -174,3 +174,10 @@ test "a run that's empty, or doesn't start with its stretch's change, is refused
     )
   )
 }
+
+test "a step that's cut short is refused, and isn't finished from the padding" {
+  // A day later, offset 1. Without its last byte, it would read as offset 0.
+  step: List<u8> = [0b001_001_1_1, 48, 1]
+  expect Table.open(Parts { steps: step }.bytes()) succeeds
+  expect_malformed(Parts { steps: step[..2] })
+}
