@@ -40,7 +40,7 @@ pub type Stretches {
   bodies: Column,
   extras: Column,  // A list's previous offset, or a run's count.
   rules: Rules,
-  step_bytes: [u8],
+  step_bytes: [u8],  // These end with `steps.reach` bytes of padding.
 } where offsets.size == starts.size and bodies.size == starts.size and extras.size == starts.size
 
 // The changes that the stretches first..end stand for.
@@ -113,8 +113,12 @@ spec fn Stretches.is_sound_row(self, row: Int) -> Bool {
     and is_ordered(changes)
 }
 
+// Whether each of a list's steps can be read, and none of their bytes is padding.
 spec fn Stretches.can_step_through(self, row: Int, list: Listed) -> Bool {
-  every count in 0..list.size { @state_after(row, list, count).can_step(@step_bytes) }
+  every count in 0..list.size {
+    @state_after(row, list, count).can_step(@step_bytes)
+      and @state_after(row, list, count + 1).position <= @step_bytes.size - steps.reach
+  }
 }
 
 // Whether a timeline is of sound stretches, and has their last change.
