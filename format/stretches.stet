@@ -255,6 +255,7 @@ fn Stretches.checked_list_end(self, row: Int, list: Listed, allowed: Allowed) ->
 
     if not cursor.can_step(@step_bytes) { return none }
     next = cursor.after_step(@step_bytes)
+    if next.position > @step_bytes.size - steps.reach { return none }
     if next.time <= cursor.time or Value.of(next.time) is none { return none }
     if not allowed.has(next.offset) { return none }
     cursor = next
