@@ -125,7 +125,7 @@ test "a number that points at nothing is refused" {
 
 test "a column with a row too few or too many is refused" {
   var parts = Parts {}
-  edit column = match each(0..9) {
+  edit column = match each(0..11) {
     0 => parts.zone_histories
     1 => parts.history_bounds
     2 => parts.initial_offsets
@@ -134,11 +134,17 @@ test "a column with a row too few or too many is refused" {
     5 => parts.offset_labels
     6 => parts.offsets
     7 => parts.bodies
-    else => parts.extras
+    8 => parts.extras
+    9 => parts.clause_times
+    else => parts.clause_offsets
   }
 
   if each(true, false) { _ = column.pop() } else { column.push(0) }
   expect_malformed(parts)
+}
+
+test "a stray clause offset is refused, and doesn't keep a zone on summer time for years" {
+  expect_malformed(Parts { clause_offsets: [1, 1, 0] })
 }
 
 test "an offset outside its history's range is refused, since local times would miss it" {
