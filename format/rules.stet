@@ -18,7 +18,7 @@ pub data Clause { time: Yearly, offset: Int }
 pub data Run { row: Int, per_year: Int, count: Int }
   where per_year < 32 and row < 1 << 56 and count < 1 << 57
 
-pub type Rules { times: Column, offsets: Column }
+pub type Rules { times: Column, offsets: Column } where offsets.size == times.size
 
 // The changes that a run stands for.
 pub spec fn Rules.changes(self, run: Run, start: Value) -> [Entry] {
