@@ -52,7 +52,7 @@ spec fn Rules.clause_time(self, row: Int, year: Int) -> Int {
 pub spec fn Rules.can_read(self, run: Run, start: Value) -> Bool {
   run.per_year >= 1
     and run.count >= 1
-    and 0 <= run.row <= min(@times.size, @offsets.size) - run.per_year
+    and 0 <= run.row <= @times.size - run.per_year
     and year_of(run, start, run.count - 1) <= 1 << 31
 }
 
@@ -77,7 +77,10 @@ pub fn read(bytes: [u8], edit at: Int) -> Rules? {
   claim if result is not none { 0 <= at <= bytes.size }
   claim never panics
 
-  Rules { times: try columns.read(bytes, edit at), offsets: try columns.read(bytes, edit at) }
+  times = try columns.read(bytes, edit at)
+  offsets = try columns.read(bytes, edit at)
+  if offsets.size != times.size { return none }
+  Rules { times, offsets }
 }
 
 // Returns the time of a run's last change, or none unless it starts with the given change, all of
@@ -94,7 +97,7 @@ pub fn Rules.checked_end(self, run: Run, start: Value, offset: Int, allowed: All
   claim never panics
 
   if run.per_year < 1 or run.count < 1 or run.row < 0 { return none }
-  if run.row + run.per_year > min(@times.size, @offsets.size) { return none }
+  if run.row + run.per_year > @times.size { return none }
   if @change_time(run, start, 0) != start or @offsets.get(run.row) != offset { return none }
   for row in run.row..run.row + run.per_year {
     invariant every done in run.row..row { allowed.includes(@offsets.value(done)) }
