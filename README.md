@@ -70,9 +70,9 @@ offsets of the time, so it's slower if an invented zone has huge offsets and fre
 ## What's proved
 - **You get back the history that you put in, or no table.** `add` accepts exactly the zones whose
   name is new and whose changes are in order and in range, and disturbs no other. If `build`
-  returns, its table opens and has each zone that was added. At every time, `offset_at`, `to_local`
-  and `next_change` then answer as your list does. This rests on a check that `build` makes on every
-  call. That the check never fails is only tested.
+  returns, its table opens, and `names` lists and `zone` finds each name that was added, and no
+  other. At every time, `offset_at`, `to_local` and `next_change` then answer as your list does.
+  This rests on a check that `build` makes on every call. That the check never fails is only tested.
 - **Local times are exact, in any table that opens.** `to_universal` gives every instant that shows
   a local time and no other, earlier first. It says "skipped" exactly when there's none, and names
   the change that first took the clocks past it. For three or more, it gives the first, the last and
@@ -92,8 +92,8 @@ proves some of its claims again, which takes a few seconds the first time.
 ## What's checked on every call
 - A rule is compared with each change that it replaces, to the second. It's proved that the search
   for rules can't return one that failed that check.
-- `build` reads every offset, and every change of every zone, back from the finished bytes, and
-  panics if one differs. It's proved that it can't return without this.
+- `build` reads every name and offset, and every change of every zone, back from the finished bytes,
+  and panics if one differs. It's proved that it can't return without this.
 - `open` checks the checksum, every index, and the order of every zone's changes.
 
 ## What's only tested
@@ -101,7 +101,7 @@ proves some of its claims again, which takes a few seconds the first time.
   writing the table's parts in the right order, aren't proved. They're compared with Stet's `zone`
   library at every change of every real zone, and with a plain list on invented histories: regular,
   erratic, nearly alike, and at the ends of the ranges.
-- That `names` lists the zones that were added, and `zone` finds no other.
+- That `names` is sorted, and has no name twice.
 - That the bytes are as FORMAT.md says, and that `open` refuses those that aren't, such as a table
   with spare bytes at its end, or with a count so large that checking it would take years.
 - That the checksum notices a table that's cut short or has a flipped bit. A table that's altered

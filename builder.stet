@@ -61,6 +61,8 @@ spec fn Builder.extends(self, earlier: Builder) -> Bool {
 data StoredOffset { seconds: Int, label: Int }
 
 pub fn Builder.new() -> Builder {
+  claim result.zone_histories.is_empty()
+
   Builder { abbreviations: Map(), offsets: Map(), histories: Map(), zone_histories: Map() }
 }
 
@@ -73,7 +75,11 @@ pub fn Builder.add(edit self, name: Str, initial: Offset, changes: [Change]) fai
   claim succeeds == (is_in_range and is_in_order and not (old @zone_histories).has(name))
   claim if succeeds { @has_zone(name, initial, changes) } else { identical(self, old self) }
 
-  // The zones that were added before are left as they were.
+  // No other name appears, and the zones that were added before are left as they were.
+  claim every other: Text {
+    other == name or @zone_histories.has(other) == (old @zone_histories).has(other)
+  }
+
   claim every other: Text {
     every its_initial: Offset {
       every its_changes: List<Change> {
@@ -130,6 +136,12 @@ pub fn Builder.build(self) -> List<u8> {
     }
   } by {
     gives_back(self, Table.open(result), name, initial, changes)
+  }
+
+  // It lists the names that were added, and neither lists nor finds any other.
+  claim every name: Text {
+    Table.open(result).names().has(name) == @zone_histories.has(name)
+      and (Table.open(result).zone(name) is not none) == @zone_histories.has(name)
   }
 
   bytes = @write()

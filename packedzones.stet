@@ -85,11 +85,24 @@ spec fn Parts.has_offset(self, number: Int, offset: Offset) -> Bool {
     and offset.abbreviation.bytes == @abbreviations.value(label / 2)
 }
 
+// Whether a name is one of the table's areas, followed by one of that area's places.
+spec fn Parts.has_name(self, name: Str) -> Bool {
+  any area in 0..@areas.count() { @area_has_name(area, name) }
+}
+
+spec fn Parts.area_has_name(self, area: Int, name: Str) -> Bool {
+  @has_name_before(area, @area_bounds.value(area + 1), name)
+}
+
+spec fn Parts.has_name_before(self, area: Int, end: Int, name: Str) -> Bool {
+  any row in @area_bounds.value(area)..end { name.bytes == @areas.value(area) + @places.value(row) }
+}
+
 // Returns the zone that has exactly this name.
 pub fn Table.zone(self, name: Str) -> Zone? {
   from self
 
-  claim if result is some(zone) { identical(zone.parts, @parts) }
+  claim if result is some(zone) { identical(zone.parts, @parts) and @parts.has_name(name) }
   claim never allocates
   claim never panics
   claim terminates
@@ -103,13 +116,23 @@ pub fn Table.zone(self, name: Str) -> Zone? {
 
 // Returns the zones' names, sorted by what's before the last slash and then by the rest.
 pub fn Table.names(self) -> List<Text> {
+  claim every name: Text { result.has(name) == @parts.has_name(name) }
   claim never panics
   claim terminates
 
   var names = List<Text>()
   for area in 0..@parts.areas.count() {
+    invariant every name: Text {
+      names.has(name) == any done in 0..area { @parts.area_has_name(done, name) }
+    }
+
+    spec earlier = names
     (start, end) = @parts.area_bounds.range(area)
     for row in start..end {
+      invariant every name: Text {
+        names.has(name) == (earlier.has(name) or @parts.has_name_before(area, row, name))
+      }
+
       names.push("{@parts.areas.get(area)}{@parts.places.get(row)}")
     }
   }
@@ -250,6 +273,8 @@ pub proof fn answers_as_listed(zone: Zone, initial: Offset, changes: [Change], t
 
 // Splits a name after its last slash, so that an area such as "Europe/" is stored only once.
 fn split_name(name: Str) -> (Str, Str) {
+  claim result.0.bytes + result.1.bytes == name.bytes
+
   area_size = if name.find_last('/') is some(slash) { slash + 1 } else { 0 }
   (name[..area_size], name[area_size..])
 }

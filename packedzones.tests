@@ -60,6 +60,24 @@ test "zones are found by their exact names" {
   expect ["utc", "A", "B", "A/C", "A/B/", "B/B"].all(name => table.zone(name) is none)
 }
 
+test "any text is a name, and finds only its own zone" (given: List<Text>) {
+  names = Set.of(given).keys()
+  var builder = Builder.new()
+  for index, name in names {
+    builder.add(name, Offset { seconds: i32(index), abbreviation: name }, [])
+  }
+
+  bytes = builder.build()
+  table = Table.open(bytes)
+  expect table.names().sorted() == names.sorted()
+  for name in names {
+    expect (try table.zone(name)).offset_at(0).abbreviation == name
+    for near in ["{name}", " {name}", "{name}/", "/{name}", name.upper_ascii()] {
+      expect table.zone(near).map(zone => zone.to_local(0)) == names.find(near)
+    }
+  }
+}
+
 test "a table can be empty" {
   bytes = Builder.new().build()
   table = Table.open(bytes)

@@ -7,12 +7,19 @@ fn Builder.reads_back(self, bytes: [u8]) -> Bool {
 
   table = Table.open(bytes) catch _ { return false }
   table.parts.places.count() == @zone_histories.size
+    and @has_every_name(table)
     and @has_same_offsets(table.parts)
     and @has_same_zones(table)
 }
 
 spec fn Builder.is_in(self, table: Table) -> Bool {
-  @offsets_are_in(table.parts) and @zones_are_in(table)
+  @has_names_of(table.parts) and @offsets_are_in(table.parts) and @zones_are_in(table)
+}
+
+spec fn Builder.has_names_of(self, parts: Parts) -> Bool {
+  every name: Text {
+    if parts.has_name(name) { @zone_histories.has(name) }
+  }
 }
 
 spec fn Builder.offsets_are_in(self, parts: Parts) -> Bool {
@@ -31,6 +38,13 @@ spec fn Builder.zone_is_in(self, table: Table, name: Str, row: Int) -> Bool {
   table.zone(name) is some(zone)
     and @histories.entry_list().get(row) is some(entry)
     and zone.stores(entry.key)
+}
+
+// Whether each name that the table lists was added.
+fn Builder.has_every_name(self, table: Table) -> Bool {
+  claim if result { @has_names_of(table.parts) }
+
+  table.names().all(name => @zone_histories.has(name))
 }
 
 // Whether each offset's number means the same in the table as it does here.
