@@ -76,6 +76,23 @@ test "more years of a rule take no more room" {
   expect packed([american(2007, 5000)]).size == packed([american(2007, 50)]).size + 1
 }
 
+// Changes on fixed dates, ten days apart.
+fn frequent(per_year: Int, years: Int) -> Plain {
+  changes = List.filled_by(per_year * years, index => Change {
+    at: midnight(2000 + index / per_year, 4, :on(1)) + 864_000 * (index % per_year),
+    offset: Offset { seconds: i32(index % per_year) },
+  })
+
+  Plain { initial: standard, changes }
+}
+
+test "a rule makes up to 31 changes a year, and more are kept as steps" {
+  per_year = each(1, 30, 31, 32, 33)
+  expect_agreement([frequent(per_year, 5)])
+  growth = packed([frequent(per_year, 60)]).size - packed([frequent(per_year, 20)]).size
+  expect (growth <= 1) == (per_year <= 31)
+}
+
 test "a rule holds through centuries with and without a leap day" {
   expect_agreement([american(1790, 420)])
 }
@@ -99,6 +116,17 @@ test "rules are found a billion years from now, and a billion years ago" {
   var plain = american(2007, 50)
   shift = (each(earliest_change, latest_change - cycle) / cycle) * cycle
   for edit change in plain.changes { change.at += shift }
+  expect_agreement([plain])
+  expect packed([plain]).size < packed([american(2007, 50)]).size + 8
+}
+
+test "a rule can run right up to either end of the range of times" {
+  cycle = 146_097 * 86_400
+  var plain = american(1570, 800)
+  shift = (each(earliest_change, latest_change) / cycle) * cycle
+  for edit change in plain.changes { change.at += shift }
+  plain.changes.retain(change => earliest_change <= change.at <= latest_change)
+  expect 800 <= plain.changes.size < 1600
   expect_agreement([plain])
   expect packed([plain]).size < packed([american(2007, 50)]).size + 8
 }
