@@ -21,12 +21,16 @@ each thing has the rows from its own bound up to the next.
 | stretch starts | column | The universal time of each stretch's first change |
 | stretch offsets | column | The offset that this change brings in |
 | stretch bodies | column | 64 × where the body starts, + 32 for a rule, + how many steps or clauses it has |
-| stretch extras | column | For steps, the offset before the stretch. For a rule, the count of changes, including the first |
+| stretch extras | column | For steps, the offset that the first can go back to. For a rule, the count of changes, including the first |
 | clause times | column | When each clause of a rule comes in a year (format/yearly.stet) |
 | clause offsets | column | The offset that it brings in |
 | steps | LEB128 size, then bytes | The differences between changes (format/steps.stet) |
 | padding | 16 zeros | Room for a 64-bit load at the end of any part |
 | checksum | 4 bytes | The CRC-32 of all that's before it, little-endian |
+
+`open` may let a table differ from this where no answer depends on it: in padding, in spare bits,
+and in steps, clauses and indexes that nothing uses. A history's lowest and highest offsets need
+only enclose those that it has.
 
 A query finds its stretch by a binary search of the starts. It then takes at most 31 steps, or works
 out the year and evaluates a few of the rule's clauses.

@@ -94,7 +94,8 @@ proves some of its claims again, which takes a few seconds the first time.
   for rules can't return one that failed that check.
 - `build` reads every name and offset, and every change of every zone, back from the finished bytes,
   and panics if one differs. It's proved that it can't return without this.
-- `open` checks the checksum, every index, and the order of every zone's changes.
+- `open` checks the checksum, every index that a query can follow, and the order of every zone's
+  changes.
 
 ## What's only tested
 - That `build` returns a table, and doesn't panic. Cutting a history into rules and steps, and
@@ -103,7 +104,8 @@ proves some of its claims again, which takes a few seconds the first time.
   erratic, nearly alike, and at the ends of the ranges.
 - That `names` is sorted, and has no name twice.
 - That the bytes are as FORMAT.md says, and that `open` refuses those that aren't, such as a table
-  with spare bytes at its end, or with a count so large that checking it would take years.
+  with spare bytes at its end, or with a count so large that checking it would take years. FORMAT.md
+  names the harmless differences that it lets through.
 - That the checksum notices a table that's cut short or has a flipped bit. A table that's altered
   and given a good checksum may open, and then gives some other history.
 - That rules are found and history is shared, and the table's size.

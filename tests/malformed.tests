@@ -4,6 +4,7 @@ import leb128
 import packedzones { Table }
 import ../format/columns
 import ../format/texts
+import ./model { Plain, expect_agreement_with }
 
 // The parts that FORMAT.md lists. As they stand, they're a sound table of two zones, of which the
 // first has a run of 14 changes and then a list of one step.
@@ -26,6 +27,7 @@ data Parts {
   clause_times: List<Int> = [25, 238].map(day => 4 << 31 | (1024 + day) << 20 | 3600),
   clause_offsets: List<Int> = [1, 0],
   steps: List<u8> = [2 * 48, 0],
+  padding: u8 = 0,
   // These two break the format. The first replaces the offsets with this many that take no room.
   blank_offsets: Int? = none,
   spare_bytes: Size = 0,
@@ -52,7 +54,7 @@ fn Parts.bytes(self) -> List<u8> {
   for numbers in [@clause_times, @clause_offsets] { columns.put(edit out, numbers) }
   leb128.put(edit out, u64(@steps.size))
   out.extend(@steps)
-  out.grow_by(16 + @spare_bytes, 0)
+  out.grow_by(16 + @spare_bytes, @padding)
   out.put_le32(crc.crc32(0, out))
   out
 }
@@ -65,6 +67,26 @@ test "the table that the other tests alter is sound" {
   zone = try table.zone("A/a")
   expect zone.next_change(run_end - 1)?.at == run_end
   expect zone.next_change(run_end + 1)?.at == run_end + 1 + 86_400
+}
+
+test "what open doesn't check changes no answer" {
+  sound = Parts {}
+  sound_bytes = sound.bytes()
+  sound_table = Table.open(sound_bytes)
+  zone = try sound_table.zone("A/a")
+  var plain = Plain { initial: zone.offset_at(0), changes: [] }
+  while zone.next_change(plain.changes.last()?.at else 0) is some(change) {
+    plain.changes.push(change)
+  }
+
+  bytes = each(
+    Parts { padding: 255 },
+    Parts { highest_offsets: [2, 2] },
+    Parts { clause_times: sound.clause_times.map(code => code + (1 << 40)) },
+    Parts { clause_times: sound.clause_times + [0], clause_offsets: sound.clause_offsets + [99] },
+  ).bytes()
+  table = Table.open(bytes)
+  expect_agreement_with(try table.zone("A/a"), plain)
 }
 
 test "spare bytes before the checksum are refused" {
