@@ -7,6 +7,10 @@
 - **What if a local time happened three times or more?** SPEC.md stops at two, but an invented
   history can go further. Such a history is accepted, and the answer is a case of its own, so that
   it can't be mistaken for "twice".
+- **Will a device open tables that a stranger wrote?** SPEC.md doesn't say, so nothing limits what a
+  sound table may cost. A small one can make `names` run out of memory, or `open` take seconds, as
+  README.md shows. If that matters, `names` could give one name at a time, which changes its
+  callers, and `open` could take a limit on its work, which refuses some sound tables.
 
 ## Rules that must always hold
 1. I get back exactly the history that I put in. No change is lost, added or moved by a second,

@@ -65,7 +65,14 @@ These are from bench/main.stet on one x86-64 core, with a random real zone for e
 
 Finding a zone takes 130 ns, and opening the table 0.25 ms. A million changes build in half a
 second. `to_universal` makes one more lookup for each change that's within the zone's range of
-offsets of the time, so it's slower if an invented zone has huge offsets and frequent changes.
+offsets of the time, so it's slower if an invented zone has huge offsets and frequent changes. With
+a million changes in that range, one call takes 0.2 s.
+
+A table from someone you don't trust can cost far more than a real one of its size:
+- `open` checks up to 400 years of each run, so a table of nothing but long runs takes about 25 µs a
+  byte. That's a second for 40 KB.
+- `names` spells out an area for each of its zones, so its result can grow with the square of the
+  table's size. A 40 KB table can list 80 MB, and a 160 KB one 1.3 GB. On such a table, use `zone`.
 
 ## What's proved
 - **You get back the history that you put in, or no table.** `add` accepts exactly the zones whose
@@ -77,9 +84,10 @@ offsets of the time, so it's slower if an invented zone has huge offsets and fre
   a local time and no other, earlier first. It says "skipped" exactly when there's none, and names
   the change that first took the clocks past it. For three or more, it gives the first, the last and
   the count. `each_instant` visits each one once, earliest first.
-- **No bytes can crash it.** `open` ends without a panic on any input, and refuses a wrong
+- **No bytes can make it panic.** `open` ends without a panic on any input, and refuses a wrong
   signature or checksum. On a table that opened, even a forged one, `zone`, `names` and every query
-  about a time within 2^62 also end without a panic. No limit on how long they take is proved.
+  about a time within 2^62 also end without a panic. No limit on how long they take is proved, and
+  `names` can run out of memory (see Speed).
 - **Nothing is unpacked.** Opening a table, finding a zone and the queries never allocate.
 - A column of numbers and a step read back as they were written, and the steps that a zone shares
   are, byte for byte, the ones that it would have stored.
