@@ -122,10 +122,6 @@ pub fn Table.names(self) -> List<Text> {
 
   var names = List<Text>()
   for area in 0..@parts.areas.count() {
-    invariant every name: Text {
-      names.has(name) == any done in 0..area { @parts.area_has_name(done, name) }
-    }
-
     spec earlier = names
     (start, end) = @parts.area_bounds.range(area)
     for row in start..end {

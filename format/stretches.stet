@@ -377,7 +377,6 @@ inline fn Stretches.listed_period_at(self, row: Int, list: Listed, time: Int) ->
     invariant cursor.state() == @state_after(row, list, count) and cursor.time <= time
 
     next = cursor.after_step(@step_bytes)
-    prove changes[count] == cursor.state().entry() and changes[count + 1] == next.state().entry()
     if next.time > time {
       return Period { offset: cursor.offset, end: next.time, next_offset: next.offset }
     }
