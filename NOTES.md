@@ -1,16 +1,7 @@
 # Notes
 
 ## Open questions
-- **What happens after a zone's last listed change?** SPEC.md doesn't say. Its last offset stays for
-  good, and no rule is carried on into years that weren't listed, since that would invent changes.
-  A caller who wants summer time until 2400 lists it until 2400, which takes almost no room.
-- **What if a local time happened three times or more?** SPEC.md stops at two, but an invented
-  history can go further. Such a history is accepted, and the answer is a case of its own, so that
-  it can't be mistaken for "twice".
-- **Will a device open tables that a stranger wrote?** SPEC.md doesn't say, so nothing limits what a
-  sound table may cost. A small one can make `names` run out of memory, or `open` take seconds, as
-  README.md shows. If that matters, `names` could give one name at a time, which changes its
-  callers, and `open` could take a limit on its work, which refuses some sound tables.
+None.
 
 ## Rules that must always hold
 1. I get back exactly the history that I put in. No change is lost, added or moved by a second,
@@ -21,8 +12,21 @@
 5. Queries read the table where it lies. They unpack nothing and allocate nothing.
 6. A damaged table is refused when I open it, and doesn't crash a query later.
 7. Hundreds of real zones fit in tens of kilobytes.
+8. A zone with a future answers every query exactly as if I had listed all of that future's changes
+   myself.
+9. A future that contradicts my history is refused, and one that's accepted never moves, hides or
+   repeats a listed change.
+10. Programs that give no future need no edit, and get the same bytes. Tables already built still
+    open, and a device with older code refuses any table that it would misread.
 
 ## Other rules
+- A history is never extended by guesswork. With no future, its last offset stays for good.
+- A local time that happened three times or more has an answer of its own, which isn't "twice".
+- Nothing limits what a sound table may cost, since devices open their own maker's tables.
+- The real zones' futures make their table at most 5% larger, and at most twice as slow to open.
+- In a future's text, minutes and seconds have exactly two digits. Any other number may have leading
+  zeros. The limit on hours is on the hours alone, so `24:59:59` is an OFFSET.
+- A future that supplies no change, such as `JST-9`, is checked and leaves no trace in the table.
 - A listed change that leaves the offset as it was, or changes only its abbreviation, is kept, and
   `next_change` reports it.
 - A change applies from its own second, so `next_change` at that second gives the one after it.
