@@ -105,22 +105,18 @@ pub fn Rules.checked_end(self, run: Run, start: Value, offset: Int, allowed: All
     if not allowed.has(@offsets.get(row)) { return none }
   }
 
-  // Changes that are in order for one cycle of the calendar are in order for good.
-  var previous: Int = start
-  for index in 1..min(run.count, cycle_years * run.per_year + 1) {
-    invariant previous == @change(run, start, index - 1).at
-    invariant every done in 1..index {
-      @change(run, start, done - 1).at < @change(run, start, done).at
-    }
-
-    time = try @change_time(run, start, index)
-    if time <= previous { return none }
-    previous = time
-  }
+  // Changes are in order for good if the first year's are too far apart to drift past each other,
+  // or else if they're in order for one cycle of the calendar.
+  is_spread_out = @has_gaps(run, start, 1, 2 * max_drift)
+  if not is_spread_out and not @has_gaps(run, start, cycle_years, 0) { return none }
 
   end = try @change_time(run, start, run.count - 1)
   prove every index in 1..run.count { changes[index - 1].at < changes[index].at } by {
-    stays_in_order(self, run, start, index)
+    if is_spread_out {
+      stays_apart(self, run, start, index)
+    } else {
+      stays_in_order(self, run, start, index)
+    }
   }
 
   prove every index in 0..run.count { allowed.includes(changes[index].offset) } by {
@@ -128,6 +124,35 @@ pub fn Rules.checked_end(self, run: Run, start: Value, offset: Int, allowed: All
   }
 
   end
+}
+
+// Whether each change of a run's first years is over `gap` seconds before the next.
+spec fn Rules.are_apart(self, run: Run, start: Value, years: Int, gap: Int) -> Bool {
+  every index in 1..min(run.count, years * run.per_year + 1) {
+    @change(run, start, index - 1).at + gap < @change(run, start, index).at
+  }
+}
+
+fn Rules.has_gaps(self, run: Run, start: Value, years: Int, gap: Size) -> Bool {
+  proved require run.per_year >= 1, 0 <= run.row <= @times.size - run.per_year
+  proved require 1 <= years <= cycle_years, @change(run, start, 0).at == start
+
+  claim if result { @are_apart(run, start, years, gap) }
+  claim never panics
+
+  var previous = start
+  for index in 1..min(run.count, years * run.per_year + 1) {
+    invariant previous == @change(run, start, index - 1).at
+    invariant every done in 1..index {
+      @change(run, start, done - 1).at + gap < @change(run, start, done).at
+    }
+
+    time = @change_time(run, start, index) else return false
+    if time - gap <= previous { return false }
+    previous = time
+  }
+
+  true
 }
 
 fn Rules.change_time(self, run: Run, start: Value, index: Int) -> Value? {

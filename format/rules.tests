@@ -28,3 +28,8 @@ test "a run is refused if it has an offset that isn't allowed, or goes on for to
   expect end_of_run(41, 2017, 20, largest_offset: 0) is none
   expect end_of_run(41, 2017, each(3_000_000_000, 1 << 56)) is none
 }
+
+test "a run is accepted just if its clauses never cross, however near they are" {
+  day = each(30..420)
+  expect (end_of_run(day, each(2017..2024), 1_000_000) is not none) == (40 < day < 40 + 365 - 6)
+}

@@ -4,10 +4,7 @@ part of rules
 // Changes that are in order for a run's first cycle of the calendar are in order for good.
 proof fn stays_in_order(rules: Rules, run: Run, start: Value, index: Int) {
   require rules.can_read(run, start), 1 <= index < run.count
-  require every early in 1..min(run.count, cycle_years * run.per_year + 1) {
-    rules.change(run, start, early - 1).at < rules.change(run, start, early).at
-  }
-
+  require rules.are_apart(run, start, cycle_years, 0)
   decreases index
 
   claim rules.change(run, start, index - 1).at < rules.change(run, start, index).at
@@ -16,6 +13,40 @@ proof fn stays_in_order(rules: Rules, run: Run, start: Value, index: Int) {
     stays_in_order(rules, run, start, index - cycle_years * run.per_year)
     repeats_each_cycle(rules, run, start, index - 1)
   }
+}
+
+// Two changes that are far apart in a run's first year can't drift past each other in a later one.
+proof fn stays_apart(rules: Rules, run: Run, start: Value, index: Int) {
+  require rules.can_read(run, start), 1 <= index < run.count
+  require rules.are_apart(run, start, 1, 2 * max_drift)
+
+  claim rules.change(run, start, index - 1).at < rules.change(run, start, index).at
+
+  (years, slot) = ((index - 1) / run.per_year, (index - 1) % run.per_year)
+  prove rules.change(run, start, slot).at + 2 * max_drift < rules.change(run, start, slot + 1).at
+  drifts_little(rules, run, start, 0, years, slot)
+  if slot + 1 < run.per_year {
+    drifts_little(rules, run, start, 0, years, slot + 1)
+  } else {
+    drifts_little(rules, run, start, 1, years + 1, 0)
+  }
+}
+
+// A clause's changes in two years of a run are nearly a whole number of mean years apart.
+proof fn drifts_little(rules: Rules, run: Run, start: Value, early: Int, late: Int, slot: Int) {
+  require rules.can_read(run, start), 0 <= early <= late, 0 <= slot < run.per_year
+  require late * run.per_year + slot < run.count
+
+  spec gap = rules.change(run, start, late * run.per_year + slot).at
+    - rules.change(run, start, early * run.per_year + slot).at
+
+  claim -max_drift <= gap - (late - early) * mean_year <= max_drift
+
+  is_clause(rules, run, start, early, slot)
+  is_clause(rules, run, start, late, slot)
+  (time, first) = (Yearly.from_code(rules.times.value(run.row + slot)), yearly.year_near(start))
+  yearly.drift_is_bounded(time, first + early, first + late)
+  yearly.drift_is_bounded(time, first + late, first + early)
 }
 
 proof fn repeats_each_cycle(rules: Rules, run: Run, start: Value, index: Int) {
