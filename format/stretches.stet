@@ -11,6 +11,7 @@ import ./offsets { Allowed }
 import ./period { Period, forever }
 import ./rules { Clause, Rules, Run }
 import ./steps { Cursor, State }
+import ./yearly
 
 // A body is stored as one number. Its low bits are how many steps or clauses it has, which also
 // bounds the work of a query. Then comes a bit that's set for a rule, and then where it starts.
@@ -23,7 +24,11 @@ pub type Body = listed(Listed) | run(Run)
 // `size` steps, from the byte at `position`. A first step that goes back goes to `previous_offset`.
 pub data Listed { position: Int, size: Int, previous_offset: Int }
 
-pub data Stretch { start: Int, offset: Int, body: Body }
+// A future's run has billions of changes, and that count would widen every row of its column. So
+// it's stored as a negative number, which is how many changes short of this year the run stops.
+const end_year = yearly.year_near(1 << 55) + 3
+
+pub data Stretch { start: Int, offset: Int, body: Body, is_future: Bool = false }
 
 // One history: its rows of stretches, its offset before them, and the last change that they give.
 pub type Timeline {
@@ -66,7 +71,7 @@ spec fn Stretches.body_of(self, row: Int) -> Body {
 
   claim if result is :listed(list) { 0 <= list.size <= max_body_size }
 
-  decode_body(@bodies.value(row), @extras.value(row))
+  decode_body(@bodies.value(row), @extras.value(row), @starts.value(row))
 }
 
 spec fn Stretches.listed_changes(self, row: Int, list: Listed) -> [Entry] {
@@ -138,7 +143,10 @@ pub fn put(edit out: List<u8>, rows: [Stretch], clauses: [Clause], step_bytes: [
   for row in rows {
     (body, extra) = match row.body {
       :listed(list) => (list.position << (size_bits + 1) | list.size, list.previous_offset)
-      :run(run) => (run.row << (size_bits + 1) | rule_bit | run.per_year, run.count)
+      :run(run) => (
+        run.row << (size_bits + 1) | rule_bit | run.per_year,
+        if row.is_future { run.count - run.per_year * years_left(row.start) } else { run.count },
+      )
     }
 
     bodies.push(body)
@@ -270,19 +278,23 @@ inline fn Stretches.body(self, row: Int) -> Body {
   claim result == @body_of(row)
   claim never panics
 
-  decode_body(@bodies.get(row), @extras.get(row))
+  decode_body(@bodies.get(row), @extras.get(row), @starts.get(row))
 }
 
-inline fn decode_body(code: Int, extra: Int) -> Body {
+inline fn decode_body(code: Int, extra: Int, start: Int) -> Body {
   require code < 1 << 57, extra < 1 << 57
 
   (place, size) = (code >> (size_bits + 1), code & max_body_size)
   if code & rule_bit == 0 {
     :listed(Listed { position: place, size, previous_offset: extra })
+  } else if extra < 0 and Value.of(start) is some(time) {
+    :run(Run { row: place, per_year: size, count: size * years_left(time) + extra })
   } else {
     :run(Run { row: place, per_year: size, count: extra })
   }
 }
+
+inline fn years_left(start: Value) -> Int { end_year - yearly.year_near(start) }
 
 // Returns the timeline of the stretches first..end.
 pub fn Stretches.timeline(self, first: Int, end: Int, initial: Int) -> Timeline {

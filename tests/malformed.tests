@@ -209,3 +209,24 @@ test "a step that's cut short is refused, and isn't finished from the padding" {
   expect Table.open(Parts { steps: step }.bytes()) succeeds
   expect_malformed(Parts { steps: step[..2] })
 }
+
+// The first zone has just its run, which starts in 2021.
+fn lone_run(extra: Int) -> Parts {
+  Parts {
+    history_bounds: [0, 1, 1],
+    starts: [run_start],
+    offsets: [1],
+    bodies: [32 + 2],
+    extras: [extra],
+  }
+}
+
+test "a negative count is counted back from the end of time, and has to end in range" {
+  full_count = 2 * (1_141_709_100 - 2021)
+  (extra, last) = each((14 - full_count, run_end), (-5, 36_028_797_012_291_600))
+  bytes = lone_run(extra).bytes()
+  table = Table.open(bytes)
+  zone = try table.zone("A/a")
+  expect zone.next_change(last - 1)?.at == last and zone.next_change(last) is none
+  for wrong in [-1, -4, -full_count, -(1 << 55)] { expect_malformed(lone_run(wrong)) }
+}
