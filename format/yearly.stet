@@ -50,6 +50,21 @@ pub inline fn Yearly.in_year(self, year: Year) -> Int {
   (day + wait) * day_seconds + @second
 }
 
+// Returns the time that comes some seconds after this one, or before it if they're negative.
+pub fn Yearly.later_by(self, seconds: Int) -> Yearly {
+  proved require -1000 <= @day <= 1000, -20 * day_seconds <= seconds <= 20 * day_seconds
+
+  claim every year: Year { result.in_year(year) == @in_year(year) + seconds }
+
+  days = (@second + seconds).floor_div(day_seconds)
+  Yearly {
+    years_on: @years_on,
+    day: @day + days,
+    weekday: if @weekday == any_weekday { any_weekday } else { (@weekday + days).floor_mod(7) },
+    second: (@second + seconds).floor_mod(day_seconds),
+  }
+}
+
 // Returns the year that a time is in, or the one beside it if the time is near March 1.
 pub inline fn year_near(time: Int) -> Year {
   require -(1 << 55) <= time <= 1 << 55
