@@ -18,6 +18,19 @@ InvalidZone is Shown {
   }
 }
 
+// These aren't cases of InvalidZone, so that a caller who gives no future needn't handle them.
+pub type InvalidFuture = unreadable | not_alternating | disagrees
+
+InvalidFuture is Shown {
+  fn text(self) -> Text {
+    match self {
+      :unreadable => "the future isn't a POSIX TZ rule, or has daylight time with no dates"
+      :not_alternating => "the future's two changes don't take turns in every year"
+      :disagrees => "the future doesn't agree with the end of the zone's history"
+    }
+  }
+}
+
 pub type Builder {
   // These three give each value a number, which is its position.
   abbreviations: Map<Text, Int>,

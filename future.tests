@@ -1,0 +1,34 @@
+const winter = Offset { seconds: 3600, abbreviation: "CET" }
+const summer = Offset { seconds: 7200, is_dst: true, abbreviation: "CEST" }
+
+test "daylight time that ends as the next year's starts is for good" {
+  dates = each("0/0,J365/25", "J1/-24,J365/1", "J2/0,J365/49", "M1.1.0/-2,M12.5.0/167")
+  text = "CET-1CEST,{dates}"
+  expect read(text) is :fixed(offset) and offset == summer
+}
+
+test "changes that cross or share a second in any year aren't alternating" {
+  dates = each(
+    "M3.5.0,J87/12",
+    "J100/2,J100/3",     // These share a second every year,
+    "59/2,J60/3",        // these in common years,
+    "M2.5.0/2,J60/-21",  // and these when February 29 is a Sunday.
+    "0/0,365/1",         // This ends as the next year's starts in a leap year, and later in others.
+    "0/0,J365/25:00:01",
+    "J365/24,0/1",  // Only daylight time can be for good.
+  )
+  expect read("CET-1CEST,{dates}") fails :not_alternating
+}
+
+test "changes that are a second apart alternate" {
+  text = "CET-1CEST,{each("J100/2,J100/3:00:01", "J100/2,J100/2:59:59", "0/0,J365/24:59:59")}"
+  expect read(text) is :seasonal(_)
+}
+
+test "a future agrees with a last change that's anywhere in the right season" {
+  future = read("CET-1CEST,M3.5.0,M10.5.0/3")
+  (start, end) = (1_806_195_600, 1_824_944_400)
+  at = each(start, end) + each(-1, 0, 1)
+  expect future.agrees_with(winter, [Change { at, offset: summer }]) == (start <= at < end)
+  expect future.agrees_with(winter, [Change { at, offset: winter }]) != (start <= at < end)
+}
