@@ -47,10 +47,10 @@ pub spec fn Builder.has_zone(self, name: Str, initial: Offset, changes: [Change]
   opaque
   row = @zone_histories.get(name) else return false
   entry = @histories.entry_list().get(row) else return false
-  @has_offset(entry.key.initial, initial) and @has_changes(entry.key.marks, changes)
+  @has_offset(entry.key.initial, initial) and @has_changes(entry.key.changes(), changes)
 }
 
-spec fn Builder.has_changes(self, marks: [Mark], changes: [Change]) -> Bool {
+spec fn Builder.has_changes(self, marks: [Entry], changes: [Change]) -> Bool {
   marks.size == changes.size and every index, mark in marks {
     mark.at == changes[index].at and @has_offset(mark.offset, changes[index].offset)
   }
@@ -64,10 +64,12 @@ spec fn Builder.has_offset(self, number: Int, offset: Offset) -> Bool {
     and offset.abbreviation == abbreviation.key
 }
 
-// Whether every offset keeps the number that it had.
+// Whether every offset keeps the number that it had, and the zones are as they were.
 spec fn Builder.extends(self, earlier: Builder) -> Bool {
   earlier.abbreviations.entry_list().is_prefix_of(@abbreviations.entry_list())
     and earlier.offsets.entry_list().is_prefix_of(@offsets.entry_list())
+    and identical(@histories, earlier.histories)
+    and identical(@zone_histories, earlier.zone_histories)
 }
 
 // The label is twice the abbreviation's number, plus 1 for daylight saving time.
@@ -79,53 +81,110 @@ pub fn Builder.new() -> Builder {
   Builder { abbreviations: Map(), offsets: Map(), histories: Map(), zone_histories: Map() }
 }
 
-// Adds a zone, which has the offset `initial` until its first change, and keeps its last offset for
-// good. Each change has to be later than the one before.
-pub fn Builder.add(edit self, name: Str, initial: Offset, changes: [Change]) fails InvalidZone {
-  spec is_in_range = every change in changes { earliest_change <= change.at <= latest_change }
-  spec is_in_order = every index in 1..changes.size { changes[index - 1].at < changes[index].at }
+// Whether the name is new, and the changes are in range and in order.
+spec fn Builder.can_add(self, name: Str, changes: [Change]) -> Bool {
+  is_in_range = every change in changes { earliest_change <= change.at <= latest_change }
+  is_in_order = every index in 1..changes.size { changes[index - 1].at < changes[index].at }
+  is_in_range and is_in_order and not @zone_histories.has(name)
+}
 
-  claim succeeds == (is_in_range and is_in_order and not (old @zone_histories).has(name))
-  claim if succeeds { @has_zone(name, initial, changes) } else { identical(self, old self) }
-
-  // No other name appears, and the zones that were added before are left as they were.
-  claim every other: Text {
-    other == name or @zone_histories.has(other) == (old @zone_histories).has(other)
+// Whether no other name has appeared, and the zones that were added before are left as they were.
+spec fn Builder.adds_only(self, earlier: Builder, name: Str) -> Bool {
+  has_same_names = every other: Text {
+    other == name or @zone_histories.has(other) == earlier.zone_histories.has(other)
   }
 
-  claim every other: Text {
-    every its_initial: Offset {
-      every its_changes: List<Change> {
-        if (old self).has_zone(other, its_initial, its_changes) {
-          @has_zone(other, its_initial, its_changes)
-        }
+  has_same_names and every other: Text {
+    every initial: Offset {
+      every changes: List<Change> {
+        if earlier.has_zone(other, initial, changes) { @has_zone(other, initial, changes) }
       }
     }
   }
+}
+
+// Adds a zone, which has the offset `initial` until its first change, and keeps its last offset for
+// good. Each change has to be later than the one before.
+pub fn Builder.add(edit self, name: Str, initial: Offset, changes: [Change]) fails InvalidZone {
+  claim succeeds == (old self).can_add(name, changes)
+  claim if succeeds { @has_zone(name, initial, changes) } else { identical(self, old self) }
+  claim @adds_only(old self, name)
+
+  @check(name, changes)
+  history = @numbered(initial, changes)
+  @insert(name, history)
+}
+
+// Adds a zone as `add` does, which after its last change follows a POSIX TZ rule, such as
+// "CET-1CEST,M3.5.0,M10.5.0/3". The rule has to give the offset that this change brings in, at its
+// second. Empty text means no future.
+pub fn Builder.add_with_future(
+  edit self,
+  name: Str,
+  initial: Offset,
+  changes: [Change],
+  future: Str,
+) fails InvalidZone | InvalidFuture {
+  if future.is_empty() { return @add(name, initial, changes) }
+  @check(name, changes)
+  rule = futures.read(future)
+  if not rule.agrees_with(initial, changes) { fail InvalidFuture.disagrees }
+
+  var history = @numbered(initial, changes)
+  if rule is :seasonal(seasons) and changes.last() is some(last) {
+    history.tail = @tail_after(last.at, seasons)
+  }
+
+  @insert(name, history)
+}
+
+fn Builder.check(self, name: Str, changes: [Change]) fails InvalidZone {
+  claim succeeds == @can_add(name, changes)
 
   if @zone_histories.has(name) { fail :duplicate_name }
   for index, change in changes {
     if not (earliest_change <= change.at <= latest_change) { fail :out_of_range(index) }
     if index > 0 and change.at <= changes[index - 1].at { fail :out_of_order(index) }
   }
+}
+
+fn Builder.numbered(edit self, initial: Offset, changes: [Change]) -> History {
+  claim @has_offset(result.initial, initial) and @has_changes(result.changes(), changes)
+  claim result.tail is none and @extends(old self)
 
   var history = History { initial: @offset_number(initial), marks: [] }
   for done, change in changes {
     invariant @extends(old self) and @has_offset(history.initial, initial)
-    invariant identical(@histories, old @histories)
-      and identical(@zone_histories, old @zone_histories)
-    invariant @has_changes(history.marks, changes[..done])
+    invariant history.tail is none and @has_changes(history.changes(), changes[..done])
 
     history.marks.push(Mark { at: change.at, offset: @offset_number(change.offset) })
   }
 
+  history
+}
+
+// Returns the seasons' changes that are later than a time and in range, if there are any.
+fn Builder.tail_after(edit self, time: Value, seasons: Seasons) -> Tail? {
+  claim @extends(old self)
+
+  (start, end) = (seasons.turns.first_after(time), seasons.turns.first_after(latest_change))
+  if start >= end { return none }
+  Tail {
+    turns: seasons.turns,
+    first_offset: @offset_number(seasons.first),
+    second_offset: @offset_number(seasons.second),
+    start,
+    end,
+  }
+}
+
+fn Builder.insert(edit self, name: Str, take history: History) {
   count = @histories.size
   @zone_histories[name] = @histories.get_or_insert(history, count)
 }
 
 fn Builder.offset_number(edit self, offset: Offset) -> Int {
   claim @has_offset(result, offset) and @extends(old self)
-  claim identical(@histories, old @histories) and identical(@zone_histories, old @zone_histories)
 
   abbreviation_count = @abbreviations.size
   abbreviation = @abbreviations.get_or_insert(offset.abbreviation, abbreviation_count)

@@ -8,12 +8,14 @@ pub module
 part builder, local_time, opening, proofs/local_time, read_back
 
 import crc
-import ./format/columns { Column }
+import ./format/columns { Column, Value }
 import ./format/listing { Entry }
 import ./format/offsets { Allowed }
 import ./format/period { Period, forever }
 import ./format/stretches { Stretches, Timeline }
+import ./format/tail { Tail }
 import ./format/texts { Texts }
+import ./future as futures { Future, Seasons }
 import ./packing/history { History, Mark }
 import ./packing/packer { Packer }
 

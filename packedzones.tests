@@ -196,3 +196,24 @@ test "the format, worked by hand" {
   expected.put_le32(crc.crc32(0, expected))
   expect packed(winter, changes) == expected
 }
+
+fn with_future(times: [Int], future: Str) -> Builder {
+  var builder = Builder.new()
+  builder.add_with_future("Test/Zone", winter, changes_at(times), future)
+  builder
+}
+
+test "the builder's own check notices a future that differs, or that's joined on wrongly" {
+  (july, year) = (1_814_400_000, 365 * 86_400)
+  future = "CET-1CEST,M3.5.0,M10.5.0/3"
+  builder = with_future([july], future)
+  expect builder.reads_back(builder.write())
+  wrong = each(
+    with_future([july], ""),
+    with_future([july], "CET-1CEST,M3.4.0,M10.5.0/3"),  // This is the same until 2030.
+    with_future([july], "CET-1CEST,M3.5.0,J304/3"),
+    with_future([july, july + 1], future),
+    with_future([july, july + year], future),
+  )
+  expect not builder.reads_back(wrong.build()) and not wrong.reads_back(builder.build())
+}

@@ -80,9 +80,7 @@ fn Builder.has_same_zones(self, table: Table) -> Bool {
 }
 
 spec fn Zone.stores(self, history: History) -> Bool {
-  @timeline.initial == history.initial
-    and @changes().size == history.marks.size
-    and @starts_with(history.marks)
+  @timeline.initial == history.initial and @changes() == history.changes()
 }
 
 spec fn Zone.starts_with(self, marks: [Mark]) -> Bool {
@@ -107,7 +105,13 @@ fn Zone.has_history(self, history: History) -> Bool {
     (time, offset) = (mark.at, mark.offset)
   }
 
-  @period_at(time) == Period.endless(offset)
+  last = @period_at(time)
+  future = history.tail else return last == Period.endless(offset)
+
+  // A future has too many changes to ask about. They have to come next, and be the zone's last.
+  last.offset == offset
+    and last.end == future.turns.at(future.start)
+    and @parts.stretches.ends_with(@timeline, future)
 }
 
 proof fn gives_back(builder: Builder, table: Table, name: Str, initial: Offset, changes: [Change]) {

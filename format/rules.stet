@@ -7,6 +7,8 @@ import ./columns { Column, Value }
 import ./listing { Entry, count_until, is_ordered, is_period_at }
 import ./offsets { Allowed }
 import ./period { Period }
+import ./tail { Tail }
+import ./turns { Turn }
 import ./yearly { Year, Yearly, cycle_years, max_drift, mean_year }
 
 // One of the changes that a rule makes every year.
@@ -178,6 +180,30 @@ pub fn Rules.last_change(self, run: Run, start: Value) -> (Int, Int) {
 
   time = @change_time(run, start, run.count - 1) else panic("a checked run ends in range")
   (time, @offsets.get(run.row + (run.count - 1) % run.per_year))
+}
+
+// Whether a checked run's last changes are a future's. Its clauses settle that for every year.
+pub fn Rules.ends_with(self, run: Run, start: Value, future: Tail) -> Bool {
+  proved require @can_read(run, start)
+
+  claim if result { future.is_end_of(@changes(run, start)) }
+
+  first = Turn.of(future.end - run.count) else return false
+  year = yearly.year_near(start)
+  run.per_year == 2
+    and first <= future.start
+    and @is_turn(run.row, year, future, first)
+    and @is_turn(run.row + 1, year, future, first + 1)
+}
+
+// Whether a clause, from some year on, is the same as every other turn from `turn` on.
+fn Rules.is_turn(self, row: Int, year: Year, future: Tail, turn: Turn) -> Bool {
+  require 0 <= row < @times.size
+
+  (stored, wanted) = (Yearly.from_code(@times.get(row)), future.turns.yearly(turn))
+  stored == Yearly { ..wanted, years_on: stored.years_on }
+    and year + stored.years_on == turn.floor_div(2) + wanted.years_on
+    and @offsets.get(row) == future.offset(turn)
 }
 
 // Returns the period that holds a time, as if the run's last change were the zone's last.

@@ -11,6 +11,7 @@ import ./offsets { Allowed }
 import ./period { Period, forever }
 import ./rules { Clause, Rules, Run }
 import ./steps { Cursor, State }
+import ./tail { Tail }
 import ./yearly
 
 // A body is stored as one number. Its low bits are how many steps or clauses it has, which also
@@ -333,6 +334,18 @@ fn Stretches.last_change(self, row: Int) -> (Int, Int) {
     }
     :run(run) => @rules.last_change(run, @starts.get(row))
   }
+}
+
+// Whether a timeline's last changes are a future's.
+pub fn Stretches.ends_with(self, timeline: Timeline, future: Tail) -> Bool {
+  proved require @has_timeline(timeline)
+
+  claim if result { future.is_end_of(@changes(timeline.first, timeline.end)) }
+
+  row = timeline.end - 1
+  row >= timeline.first
+    and @body(row) is :run(run)
+    and @rules.ends_with(run, @starts.get(row), future)
 }
 
 // Returns the period that holds a time.

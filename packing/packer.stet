@@ -1,6 +1,8 @@
 // Cuts histories into runs that follow a rule, and the exceptions between them.
 import ../format/rules { Clause, Run }
 import ../format/stretches { Stretch }
+import ../format/tail { Tail }
+import ../format/yearly { Yearly }
 import ./exceptions
 import ./history { History }
 import ./pool { Pool }
@@ -18,7 +20,23 @@ pub fn Packer.new() -> Packer {
 }
 
 pub fn Packer.add(edit self, history: History) {
-  marks = history.marks
+  future = history.tail else return @add_marks(history, history.marks.size)
+
+  // The future's run takes over the last marks, as far back as it reproduces them. That saves their
+  // stretch, and keeps the present in the last one, where a query looks first.
+  var start = future.start
+  for mark in reverse history.marks {
+    if mark.at != future.turns.at(start - 1) or mark.offset != future.offset(start - 1) { break }
+    start -= 1
+  }
+
+  @add_marks(history, history.marks.size - (future.start - start))
+  @add_tail(Tail { ..future, start })
+}
+
+// Adds stretches for the first `count` marks.
+fn Packer.add_marks(edit self, history: History, count: Int) {
+  marks = history.marks[..count]
   var packed = 0, next = 0
   while next < marks.size {
     if runs.find(marks[next..]) is some(found) {
@@ -33,6 +51,19 @@ pub fn Packer.add(edit self, history: History) {
   }
 
   @rows.append(exceptions.pack(history, packed, marks.size, edit @pool))
+}
+
+fn Packer.add_tail(edit self, future: Tail) {
+  // A run's clauses count their years from that of its first change.
+  start = future.turns.at(future.start)
+  rule = [future.start, future.start + 1].map(turn => {
+    time = future.turns.yearly(turn)
+    years_on = time.years_on + turn.floor_div(2) - yearly.year_near(start)
+    Clause { time: Yearly { ..time, years_on }, offset: future.offset(turn) }
+  })
+
+  run = Run { row: @rule_row(rule), per_year: rule.size, count: future.size() }
+  @rows.push(Stretch { start, offset: rule[0].offset, body: :run(run), is_future: true })
 }
 
 pub fn Packer.put(self, edit out: List<u8>) {
