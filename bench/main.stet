@@ -1,4 +1,5 @@
-// Times the queries on the real zones, beside a binary search of the unpacked changes.
+// Times the queries on the real zones, beside a binary search of the unpacked changes. With
+// --futures, the table has the zones' futures too.
 import packedzones { Table }
 import random
 import tzdata
@@ -39,7 +40,8 @@ fn queries(zone_count: Int, start: Int, end: Int) -> timing.Inputs<Query> {
 
 fn main() {
   names = tzdata.names()
-  bytes = world.pack(names, world.start_of_2038)
+  has_futures = Env.args().any(arg => arg == "--futures")
+  bytes = world.pack_files(names, world.start_of_2038, has_futures)
   table = Table.open(bytes)
   zones = names.map(name => table.zone(name) else panic("{name} is missing"))
   plain = names.map(name => unpacked(name))
@@ -49,6 +51,7 @@ fn main() {
   periods = [
     ("1900-2037", queries(names.size, -2_208_988_800, world.start_of_2038)),
     ("2027", queries(names.size, start_of_2027, start_of_2027 + 365 * 86_400)),
+    ("after 2037", queries(names.size, world.start_of_2038, packedzones.latest_change)),
   ]
 
   name_inputs = timing.inputs(names)

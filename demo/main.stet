@@ -6,7 +6,7 @@ import tzdata
 import ./world
 
 fn main() {
-  bytes = world.pack(tzdata.names(), world.start_of_2038)
+  bytes = world.pack_files(tzdata.names(), world.start_of_2038)
 
   table = Table.open(bytes)
   Console.print("{table.names().size} zones take {bytes.size.with_commas()} bytes.")

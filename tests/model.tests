@@ -59,17 +59,21 @@ pub fn expect_agreement_with(zone: Zone, plain: Plain) {
     expect_agreement_on_local(zone, plain, time)
   }
 
-  for at, change in plain.changes {
-    later = plain.changes.get(at + 1)?.at else (change.at + 40_000_000)
-    for time in [change.at - 1, change.at, change.at + 1, change.at + (later - change.at) / 2] {
-      expect_agreement_at(zone, plain, time)
-    }
+  for index in 0..plain.changes.size { expect_agreement_near(zone, plain, index) }
+}
 
-    // These are the edges of the local times that the change skips or repeats.
-    for offset in [plain.offset_at(change.at - 1), change.offset] {
-      expect_agreement_on_local(zone, plain, change.at + offset.seconds - 1)
-      expect_agreement_on_local(zone, plain, change.at + offset.seconds)
-    }
+// Asks about the times around one change, and halfway to the next.
+pub fn expect_agreement_near(zone: Zone, plain: Plain, index: Int) {
+  change = plain.changes[index]
+  later = plain.changes.get(index + 1)?.at else (change.at + 40_000_000)
+  for time in [change.at - 1, change.at, change.at + 1, change.at + (later - change.at) / 2] {
+    expect_agreement_at(zone, plain, time)
+  }
+
+  // These are the edges of the local times that the change skips or repeats.
+  for offset in [plain.offset_at(change.at - 1), change.offset] {
+    expect_agreement_on_local(zone, plain, change.at + offset.seconds - 1)
+    expect_agreement_on_local(zone, plain, change.at + offset.seconds)
   }
 }
 
