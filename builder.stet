@@ -125,16 +125,31 @@ pub fn Builder.add_with_future(
   changes: [Change],
   future: Str,
 ) fails InvalidZone | InvalidFuture {
+  spec fits = future.is_empty()
+    or (futures.read(future) returns stated and stated.agrees_with(initial, changes))
+
+  claim succeeds == ((old self).can_add(name, changes) and fits)
+  claim if fails { identical(self, old self) }
+  claim @adds_only(old self, name)
+
+  // The zone is the one that `add` would make, if it were given the future's changes too.
+  claim if succeeds {
+    added = if future.is_empty() { [] } else { futures.read(future).changes_after(changes) }
+    every all: List<Change> {
+      if all == changes + added { @has_zone(name, initial, all) }
+    }
+  }
+
   if future.is_empty() { return @add(name, initial, changes) }
   @check(name, changes)
   rule = futures.read(future)
   if not rule.agrees_with(initial, changes) { fail InvalidFuture.disagrees }
 
   var history = @numbered(initial, changes)
-  if rule is :seasonal(seasons) and changes.last() is some(last) {
-    history.tail = @tail_after(last.at, seasons)
-  }
-
+  spec listed = history.changes()
+  history.tail = @tail_after(changes, rule)
+  proof joins(self, listed, changes, tail_changes(history.tail), rule.changes_after(changes))
+  prove @has_changes(history.changes(), changes + rule.changes_after(changes))
   @insert(name, history)
 }
 
@@ -163,11 +178,23 @@ fn Builder.numbered(edit self, initial: Offset, changes: [Change]) -> History {
   history
 }
 
-// Returns the seasons' changes that are later than a time and in range, if there are any.
-fn Builder.tail_after(edit self, time: Value, seasons: Seasons) -> Tail? {
-  claim @extends(old self)
+spec fn tail_changes(tail: Tail?) -> [Entry] {
+  if tail is some(rest) { rest.changes() } else { [] }
+}
 
-  (start, end) = (seasons.turns.first_after(time), seasons.turns.first_after(latest_change))
+proof fn joins(builder: Builder, marks: [Entry], listed: [Change], rest: [Entry], added: [Change]) {
+  require builder.has_changes(marks, listed), builder.has_changes(rest, added)
+
+  claim builder.has_changes(marks + rest, listed + added)
+}
+
+// Returns the changes that a future adds to the listed ones, if there are any.
+fn Builder.tail_after(edit self, listed: [Change], future: Future) -> Tail? {
+  claim @has_changes(tail_changes(result), future.changes_after(listed)) and @extends(old self)
+
+  :seasonal(seasons) = future else return none
+  last = try listed.last()
+  (start, end) = (seasons.turns.first_after(last.at), seasons.turns.first_after(latest_change))
   if start >= end { return none }
   Tail {
     turns: seasons.turns,

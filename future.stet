@@ -1,7 +1,7 @@
 // What a zone does after its last listed change, and whether that fits its history.
 import ./format/columns { Value }
 import ./format/turns { Turn, Turns }
-import ./packedzones { Change, InvalidFuture, Offset }
+import ./packedzones { Change, InvalidFuture, Offset, latest_change }
 import ./posix
 
 pub type Future = fixed(Offset) | seasonal(Seasons)
@@ -13,6 +13,20 @@ pub type Seasons {
   pub readonly second: Offset,
 }
   claim @turns.are_ordered()
+
+// The changes that the future adds to some listed ones.
+pub spec fn Future.changes_after(self, listed: [Change]) -> [Change] {
+  :seasonal(seasons) = self else return []
+  last = listed.last() else return []
+  time = Value.of(last.at) else return []
+  range_list(seasons.turns.first_after(time), seasons.turns.first_after(latest_change))
+    .map(turn => seasons.change(turn))
+}
+
+spec fn Seasons.change(self, number: Int) -> Change {
+  turn = Turn.of(number) else 0
+  Change { at: @turns.at(turn), offset: @offset_of(turn) }
+}
 
 pub fn read(text: Str) -> Future fails InvalidFuture {
   rule = posix.parse(text) else fail :unreadable
@@ -43,4 +57,35 @@ fn Seasons.offset_at(self, time: Value) -> Offset { @offset_of(@turns.first_afte
 
 fn Seasons.offset_of(self, turn: Turn) -> Offset {
   if turn % 2 == 0 { @first } else { @second }
+}
+
+// A future adds each of its changes that's later than the last listed one and in range, and no
+// other. So it can't move, hide or repeat a listed change.
+pub proof fn adds_just_later_changes(seasons: Seasons, listed: [Change], last: Change, turn: Turn) {
+  require listed.last() == last, Value.of(last.at) is not none
+
+  spec added = Future.seasonal(seasons).changes_after(listed)
+
+  claim every change in added { last.at < change.at <= latest_change }
+  claim every index in 1..added.size { added[index - 1].at < added[index].at }
+  claim if last.at < seasons.turns.at(turn) <= latest_change {
+    added.has(seasons.change(turn))
+  } by {
+    prove added[turn - seasons.turns.first_after(last.at)] == seasons.change(turn)
+  }
+}
+
+// A future agrees just if the last listed change brings in the offset of the season that it's in.
+pub proof fn agrees_by_season(
+  seasons: Seasons,
+  initial: Offset,
+  listed: [Change],
+  last: Change,
+  turn: Turn,
+) {
+  require listed.last() == last, Value.of(last.at) is not none
+  require turn < 1 << 32, seasons.turns.at(turn) <= last.at < seasons.turns.at(turn + 1)
+
+  claim Future.seasonal(seasons).agrees_with(initial, listed)
+    == (last.offset == seasons.change(turn).offset)
 }

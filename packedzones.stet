@@ -15,7 +15,7 @@ import ./format/period { Period, forever }
 import ./format/stretches { Stretches, Timeline }
 import ./format/tail { Tail }
 import ./format/texts { Texts }
-import ./future as futures { Future, Seasons }
+import ./future as futures { Future }
 import ./packing/history { History, Mark }
 import ./packing/packer { Packer }
 

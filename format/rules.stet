@@ -190,10 +190,14 @@ pub fn Rules.ends_with(self, run: Run, start: Value, future: Tail) -> Bool {
 
   first = Turn.of(future.end - run.count) else return false
   year = yearly.year_near(start)
-  run.per_year == 2
-    and first <= future.start
-    and @is_turn(run.row, year, future, first)
-    and @is_turn(run.row + 1, year, future, first + 1)
+  if run.per_year != 2 or first > future.start { return false }
+  if not @is_turn(run.row, year, future, first) { return false }
+  if not @is_turn(run.row + 1, year, future, first + 1) { return false }
+  prove every index, change in @changes(run, start) { change == future.change(first + index) } by {
+    makes_turn(self, run, start, future, first, index)
+  }
+
+  true
 }
 
 // Whether a clause, from some year on, is the same as every other turn from `turn` on.

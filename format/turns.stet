@@ -1,6 +1,9 @@
 // Two yearly times that take turns. In year Y, turn 2Y is the first and turn 2Y + 1 is the second.
+
+part proofs/turns
+
 import ./columns { Value }
-import ./yearly { Yearly, cycle_years }
+import ./yearly { Year, Yearly, cycle_years, mean_year }
 
 // This covers the time of any change that a table can hold.
 pub type Turn = Int where -(1 << 32) <= it <= 1 << 32
@@ -31,16 +34,33 @@ pub fn Turns.alternate(self) -> Bool {
     if @at(turn) >= @at(turn + 1) { return false }
   }
 
+  prove every later: Turn {
+    every turn: Turn {
+      if turn < later { @at(turn) < @at(later) }
+    }
+  } by {
+    stay_in_order(self, turn, later)
+  }
+
   true
 }
 
 // Whether each year's second turn comes at the very time of the next year's first.
 pub fn Turns.meet(self) -> Bool {
+  claim result == every year in -(1 << 31)..1 << 31 { @meet_in(year) }
+
   for year in 0..cycle_years {
-    if @second.in_year(year) != @first.in_year(year + 1) { return false }
+    if not @meet_in(year) { return false }
   }
 
+  prove every year in -(1 << 31)..1 << 31 { @meet_in(year) } by { keep_meeting(self, year) }
   true
+}
+
+fn Turns.meet_in(self, year: Year) -> Bool {
+  require year < 1 << 31
+
+  @second.in_year(year) == @first.in_year(year + 1)
 }
 
 // Returns the first turn that's later than a time, if they alternate.

@@ -93,3 +93,18 @@ proof fn skips_no_change(rules: Rules, run: Run, start: Value, time: Int, years:
   first = yearly.year_near(start)
   yearly.drift_is_bounded(Yearly.from_code(rules.times.value(run.row)), first, first + years)
 }
+
+// A run whose two clauses are a future's first turns makes each later turn too.
+proof fn makes_turn(rules: Rules, run: Run, start: Value, future: Tail, first: Turn, index: Int) {
+  spec (year, slot) = (yearly.year_near(start), index % 2)
+
+  require rules.can_read(run, start), run.per_year == 2
+  require 0 <= index < run.count, first + run.count == future.end
+  require rules.is_turn(run.row + slot, year, future, first + slot)
+
+  claim rules.change(run, start, index) == future.change(first + index)
+
+  is_clause(rules, run, start, index / 2, slot)
+  prove future.turns.yearly(first + index) == future.turns.yearly(first + slot)
+  prove (first + index).floor_div(2) == (first + slot).floor_div(2) + index / 2
+}
