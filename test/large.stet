@@ -17,6 +17,8 @@ fn main() {
   try_history("one rule", spaced(1_000_000, half_year), 200)
   try_many_zones()
   try_similar_zones(edit rng)
+  try_long_history_with_future()
+  try_many_futures()
 }
 
 fn half_year(index: Int) -> Int {
@@ -85,6 +87,55 @@ fn try_similar_zones(edit rng: random.Rng) {
   bytes = builder.build()
   Console.print("300 similar zones: {bytes.size} bytes, {Clock.monotonic() - started}")
   check(bytes.size < 400_000, "too little was shared")
+}
+
+// The future reproduces every listed change, so they all join its run.
+fn try_long_history_with_future() {
+  started = Clock.monotonic()
+  winter = Offset { seconds: 0, abbreviation: "AAA" }
+  summer = Offset { seconds: 3600, is_dst: true, abbreviation: "BBB" }
+  changes = spaced(1_000_001, half_year).map(change => Change {
+    at: change.at,
+    offset: if change.offset.seconds == 0 { winter } else { summer },
+  })
+
+  var builder = Builder.new()
+  builder.add_with_future("long", winter, changes[..1_000_000], "AAA0BBB,J60/0,J244/1")
+  bytes = builder.build()
+  Console.print("a million changes and a future: {bytes.size} bytes, {Clock.monotonic() - started}")
+  check(bytes.size <= 200, "the table is too large")
+  table = Table.open(bytes)
+  zone = table.zone("long") else panic("the zone is missing")
+  check(zone.next_change(changes[999_999].at) == changes[1_000_000], "the future starts wrongly")
+
+  name = "A".repeat(1_000_000)
+  builder.add_with_future("wordy", winter, changes[..2], "AAA0{name},J60/0,J244/1")
+  check(builder.build().size > name.size, "a long abbreviation was cut short")
+}
+
+// No two futures are alike, and each one's changes are so close that `open` checks 400 years.
+fn try_many_futures() {
+  count = 100_000
+  started = Clock.monotonic()
+  winter = Offset { seconds: 0, abbreviation: "AAA" }
+  var builder = Builder.new()
+  for index in 0..count {
+    time = "{index / 3600}:{(index / 60 % 60).zero_pad(2)}:{(index % 60).zero_pad(2)}"
+    builder.add_with_future(
+      "{index}",
+      start,
+      [Change { at: 0, offset: winter }],
+      "AAA0BBB,1/{time},5",
+    )
+  }
+
+  bytes = builder.build()
+  Console.print("{count} futures: {bytes.size} bytes, {Clock.monotonic() - started}")
+  table = Table.open(bytes)
+  for index in 0..count {
+    zone = table.zone("{index}") else panic("a zone is missing")
+    check(zone.next_change(0)?.at == day + index, "a zone has another's future")
+  }
 }
 
 fn check(holds: Bool, problem: Str) {

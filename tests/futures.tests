@@ -59,6 +59,32 @@ test "a future goes on up to the latest time that a change may have" {
   expect zone.offset_at(1 << 62) == cest
 }
 
+test "a history can end at either end of the range of times" {
+  last = Change { at: 36_028_797_012_291_600, offset: cest }
+  for at in [last.at, packedzones.latest_change] {
+    changes = [Change { at, offset: cest }]
+    expect packed(cest, changes, european) == packed(cest, changes, "")
+  }
+
+  expect_changes(cet, european, [(last.at - 1, cet), (last.at, cest)])
+
+  // The range starts in a summer.
+  first = Change { at: packedzones.earliest_change, offset: cest }
+  bytes = packed(cet, [first], european)
+  table = Table.open(bytes)
+  zone = try table.zone("Zone")
+  for change in [first, spring, last] { expect zone.next_change(change.at - 1) == change }
+}
+
+test "listing changes that the future would give anyway takes no room" {
+  changes = [
+    spring,
+    Change { at: 1_824_944_400, offset: cet },
+    Change { at: 1_837_645_200, offset: cest },
+  ]
+  expect packed(cet, changes[..each(2, 3)], european) == packed(cet, [spring], european)
+}
+
 test "daylight time in winter" {
   (ist, gmt) = (standard("IST", 3600), daylight("GMT", 0))
   changes = [(1_824_944_400, gmt), (1_837_645_200, ist), (1_856_394_000, gmt)]
