@@ -3,7 +3,8 @@ A compact table of time zones' clock changes, for devices that can't spare megab
 each zone's history, real or invented. It replaces regular years with rules, packs the exceptions as
 differences, and shares what zones have in common. Queries read the bytes where they lie.
 
-All 598 real zones, with their 39,965 changes up to 2038, take 40 KB, names included.
+All 598 real zones, with their 39,965 changes up to 2038 and their rules for all later years, take
+40 KB, names included.
 
 ## Using it
 Add it to your program with `stet add DIR local/packedzones`, where DIR is this folder.
@@ -38,6 +39,7 @@ That prints `at 1824942600, and again at 1824946200`. A universal time is a coun
 | Call | What it does |
 |-|-|
 | `builder.add(name, initial, changes)` | Adds a zone. It fails, and adds nothing, if the name is taken or a change is out of order or range |
+| `builder.add_with_future(name, initial, changes, future)` | Adds a zone that follows a POSIX TZ rule after its last change (see below) |
 | `builder.build()` | Returns the table's bytes, which FORMAT.md describes |
 | `Table.open(bytes)` | Checks the bytes and borrows them. It fails if they're damaged |
 | `table.zone(name)`, `table.names()` | Finds a zone, or lists them all |
@@ -47,11 +49,44 @@ That prints `at 1824942600, and again at 1824946200`. A universal time is a coun
 | `zone.each_instant(local, visit)` | Visits each instant, for an invented history that has more than two |
 | `zone.next_change(after)` | Returns the first later change, or none |
 
-**A zone keeps its last offset for good,** so list changes as far ahead as you need. More years of a
-rule take almost no room. Changes can be within 2^55 seconds of 1970, which is a billion years. A
-query's time has to be within 2^62, or it panics.
+**A zone with no future keeps its last offset for good.** Changes can be within 2^55 seconds of 1970,
+which is a billion years. A query's time has to be within 2^62, or it panics.
 
 demo/ packs the real zones and asks about Paris: `stet build demo/main.stet -o tmp/demo && tmp/demo`.
+
+## A zone's future
+The usual zone files stop listing changes, and end with a POSIX TZ rule for all later years. Give
+that as the zone's *future*:
+
+```stet
+builder.add_with_future("Europe/Paris", winter, changes, "CET-1CEST,M3.5.0,M10.5.0/3")
+```
+Every query then answers as if you had listed each of the rule's changes that's later than your last,
+up to 2^55 seconds. After that the last offset stays. Empty text means no future.
+
+The text is `NAME OFFSET` or `NAME OFFSET NAME [OFFSET],DATE[/TIME],DATE[/TIME]`, with no spaces.
+- A NAME is three or more ASCII letters, or three or more letters, digits, `+` and `-` between `<`
+  and `>`. The first is standard time. The second is daylight time, by default an hour ahead.
+- OFFSET and TIME are `[+|-]hours[:mm[:ss]]`, with hours up to 24 and 167. A positive OFFSET is
+  *behind* universal time. TIME is on the clocks just before the change, and defaults to 2:00.
+- A DATE is `Mm.w.d` (the w-th weekday d of month m, where 5 is the last and Sunday is 0), `Jn` (day
+  1–365, never counting February 29) or `n` (0–365 days after January 1). The first starts daylight
+  time, and the second ends it. If it always ends just as the next year's starts, it's for good.
+
+A refused zone adds nothing. It fails with an `InvalidZone` where `add` would, and otherwise with the
+first `InvalidFuture` that applies:
+
+| Case | When |
+|-|-|
+| `:unreadable` | The text isn't as above |
+| `:not_alternating` | In some year the two changes swap places, share a second or reach the next year's |
+| `:disagrees` | At the second of the last listed change, the rule doesn't give that change's seconds, flag and abbreviation. With none listed, the rule has changes or isn't the initial offset |
+
+So list every change that a file does. Gaza's has exceptions until the 2080s, and if it's cut off in
+2037, its future disagrees.
+
+Older tables still open. A device with code from before futures refuses, as `:malformed`, a table in
+which any future supplies a change.
 
 ## Speed
 These are from bench/main.stet on one x86-64 core, with a random real zone for each query.
@@ -63,14 +98,17 @@ These are from bench/main.stet on one x86-64 core, with a random real zone for e
 | `next_change` | 23 ns | 61 ns |
 | A binary search of unpacked changes, which take 480 KB | 18 ns | 19 ns |
 
-Finding a zone takes 130 ns, and opening the table 0.25 ms. A million changes build in half a
+With the zones' futures these are the same, and any later year is as fast as this one. The futures
+add 5 bytes to a table that lists changes up to 2038, and 2.7% to one of the slim files.
+
+Finding a zone takes 130 ns, and opening either table 0.09 ms. A million changes build in half a
 second. `to_universal` makes one more lookup for each change that's within the zone's range of
 offsets of the time, so it's slower if an invented zone has huge offsets and frequent changes. With
 a million changes in that range, one call takes 0.2 s.
 
 A table from someone you don't trust can cost far more than a real one of its size:
-- `open` checks up to 400 years of each run, so a table of nothing but long runs takes about 25 µs a
-  byte. That's a second for 40 KB.
+- `open` checks up to 400 years of each run that has two changes within 18 days, so a table of
+  nothing but such runs takes about 25 µs a byte. That's a second for 40 KB.
 - `names` spells out an area for each of its zones, so its result can grow with the square of the
   table's size. A 40 KB table can list 80 MB, and a 160 KB one 1.3 GB. On such a table, use `zone`.
 
@@ -80,6 +118,12 @@ A table from someone you don't trust can cost far more than a real one of its si
   returns, its table opens, and `names` lists and `zone` finds each name that was added, and no
   other. At every time, `offset_at`, `to_local` and `next_change` then answer as your list does.
   This rests on a check that `build` makes on every call. That the check never fails is only tested.
+- **A future is as good as listing its changes.** Take the rule that was read from the text. A zone
+  that `add_with_future` accepts has your changes, untouched, and then each of the rule's that's
+  later and in range, once each and in order. All of the above holds for that list. A rule with
+  changes is accepted only if they take turns in every year, and then just if your last change brings
+  in the offset of the season that it falls in. A refusal changes nothing, and no text makes the
+  reader panic. That the text is read rightly is only tested.
 - **Local times are exact, in any table that opens.** `to_universal` gives every instant that shows
   a local time and no other, earlier first. It says "skipped" exactly when there's none, and names
   the change that first took the clocks past it. For three or more, it gives the first, the last and
@@ -100,8 +144,9 @@ proves some of its claims again, which takes a few seconds the first time.
 ## What's checked on every call
 - A rule is compared with each change that it replaces, to the second. It's proved that the search
   for rules can't return one that failed that check.
-- `build` reads every name and offset, and every change of every zone, back from the finished bytes,
-  and panics if one differs. It's proved that it can't return without this.
+- `build` reads every name and offset, and every listed change, back from the finished bytes, and
+  panics if one differs. It compares a future by its clauses and its count, which is proved to settle
+  all of its changes. It's proved that it can't return without this.
 - `open` checks the checksum, every index that a query can follow, and the order of every zone's
   changes.
 
@@ -110,6 +155,9 @@ proves some of its claims again, which takes a few seconds the first time.
   writing the table's parts in the right order, aren't proved. They're compared with Stet's `zone`
   library at every change of every real zone, and with a plain list on invented histories: regular,
   erratic, nearly alike, and at the ends of the ranges.
+- Which texts are readable, what offsets and dates they name, which refusal a future gets, and that
+  adding one never panics. Futures are compared with the `zone` library for every real zone up to
+  2138, and with a plain list for invented rules, out to both ends of the range of times.
 - That `names` is sorted, and has no name twice.
 - That the bytes are as FORMAT.md says, and that `open` refuses those that aren't, such as a table
   with spare bytes at its end, or with a count so large that checking it would take years. FORMAT.md
