@@ -123,7 +123,7 @@ A table from someone you don't trust can cost far more than a real one of its si
   later and in range, once each and in order. All of the above holds for that list. A rule with
   changes is accepted only if they take turns in every year, and then just if your last change brings
   in the offset of the season that it falls in. A refusal changes nothing, and no text makes the
-  reader panic. That the text is read rightly is only tested.
+  parser panic. That the text is read rightly is only tested.
 - **Local times are exact, in any table that opens.** `to_universal` gives every instant that shows
   a local time and no other, earlier first. It says "skipped" exactly when there's none, and names
   the change that first took the clocks past it. For three or more, it gives the first, the last and

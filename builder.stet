@@ -168,10 +168,7 @@ fn Builder.numbered(edit self, initial: Offset, changes: [Change]) -> History {
   claim result.tail is none and @extends(old self)
 
   var history = History { initial: @offset_number(initial), marks: [] }
-  for done, change in changes {
-    invariant @extends(old self) and @has_offset(history.initial, initial)
-    invariant history.tail is none and @has_changes(history.changes(), changes[..done])
-
+  for change in changes {
     history.marks.push(Mark { at: change.at, offset: @offset_number(change.offset) })
   }
 

@@ -121,9 +121,7 @@ pub fn Rules.checked_end(self, run: Run, start: Value, offset: Int, allowed: All
     }
   }
 
-  prove every index in 0..run.count { allowed.includes(changes[index].offset) } by {
-    unfold @change(run, start, index)
-  }
+  prove every index in 0..run.count { allowed.includes(changes[index].offset) }
 
   end
 }
@@ -145,9 +143,6 @@ fn Rules.has_gaps(self, run: Run, start: Value, years: Int, gap: Size) -> Bool {
   var previous = start
   for index in 1..min(run.count, years * run.per_year + 1) {
     invariant previous == @change(run, start, index - 1).at
-    invariant every done in 1..index {
-      @change(run, start, done - 1).at + gap < @change(run, start, done).at
-    }
 
     time = @change_time(run, start, index) else return false
     if time - gap <= previous { return false }

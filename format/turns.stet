@@ -70,8 +70,6 @@ pub fn Turns.first_after(self, time: Value) -> Turn {
   // No yearly time is as much as eight years from its own year.
   year = yearly.year_near(time)
   for turn in 2 * (year - 8)..2 * (year + 9) {
-    invariant @at(turn - 1) <= time
-
     if @at(turn) > time { return turn }
   }
 

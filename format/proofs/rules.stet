@@ -22,6 +22,7 @@ proof fn stays_apart(rules: Rules, run: Run, start: Value, index: Int) {
 
   claim rules.change(run, start, index - 1).at < rules.change(run, start, index).at
 
+  // Each of the two has drifted by at most half of the gap that they had in the first year.
   (years, slot) = ((index - 1) / run.per_year, (index - 1) % run.per_year)
   prove rules.change(run, start, slot).at + 2 * max_drift < rules.change(run, start, slot + 1).at
   drifts_little(rules, run, start, 0, years, slot)
@@ -42,6 +43,7 @@ proof fn drifts_little(rules: Rules, run: Run, start: Value, early: Int, late: I
 
   claim -max_drift <= gap - (late - early) * mean_year <= max_drift
 
+  // Both are the same yearly time, whose drift is bounded in each direction.
   is_clause(rules, run, start, early, slot)
   is_clause(rules, run, start, late, slot)
   (time, first) = (Yearly.from_code(rules.times.value(run.row + slot)), yearly.year_near(start))
@@ -105,6 +107,4 @@ proof fn makes_turn(rules: Rules, run: Run, start: Value, future: Tail, first: T
   claim rules.change(run, start, index) == future.change(first + index)
 
   is_clause(rules, run, start, index / 2, slot)
-  prove future.turns.yearly(first + index) == future.turns.yearly(first + slot)
-  prove (first + index).floor_div(2) == (first + slot).floor_div(2) + index / 2
 }

@@ -17,7 +17,6 @@ proof fn keep_meeting(turns: Turns, year: Year) {
   claim turns.meet_in(year)
 
   (cycles, early) = (year.floor_div(cycle_years), year.floor_mod(cycle_years))
-  prove turns.meet_in(early)
   repeats(turns.second, early, year, cycles)
   repeats(turns.first, early + 1, year + 1, cycles)
 }
