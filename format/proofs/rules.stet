@@ -107,4 +107,8 @@ proof fn makes_turn(rules: Rules, run: Run, start: Value, future: Tail, first: T
   claim rules.change(run, start, index) == future.change(first + index)
 
   is_clause(rules, run, start, index / 2, slot)
+
+  // The turn has the same yearly time as the clause's first turn, and is as many years on.
+  prove future.turns.yearly(first + index) == future.turns.yearly(first + slot)
+  prove (first + index).floor_div(2) == (first + slot).floor_div(2) + index / 2
 }

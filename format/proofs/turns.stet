@@ -35,6 +35,16 @@ proof fn gap_repeats(turns: Turns, turn: Turn) {
 
 proof fn repeats(time: Yearly, year: Year, other: Year, cycles: Int) {
   require other == year + cycles * cycle_years
+  decreases cycles.abs()
 
   claim time.in_year(other) == time.in_year(year) + cycles * cycle_years * mean_year
+
+  // Going one cycle at a time keeps this quick for a program that imports it, and proves it again.
+  if cycles > 0 {
+    repeats(time, year, other - cycle_years, cycles - 1)
+    yearly.repeats_each_cycle(time, other - cycle_years, other)
+  } else if cycles < 0 {
+    repeats(time, year, other + cycle_years, cycles + 1)
+    yearly.repeats_each_cycle(time, other, other + cycle_years)
+  }
 }
