@@ -139,7 +139,7 @@ A table from someone you don't trust can cost far more than a real one of its si
 
 The claims about `each_instant` are in proved.stet, and are proved for a `visit` that counts the
 instants or lists them. What your own `visit` does is up to you. A program that imports this package
-proves some of its claims again, which takes a few seconds the first time.
+proves some of its claims again, which can take half a minute the first time.
 
 ## What's checked on every call
 - A rule is compared with each change that it replaces, to the second. It's proved that the search
