@@ -1,7 +1,11 @@
 # Notes
 
 ## Open questions
-None.
+- What should a lookup find when a table has names that differ only in capitals, such as `Lab` and
+  `LAB`? `add` has always accepted them, and has to by rule 10. By rule 1, each one's own spelling
+  still finds its own zone, so there capitals do make a difference. Any other spelling, such as
+  `lab`, finds the one that `names` lists first. It could find nothing instead. No two real zones
+  are named like this.
 
 ## Rules that must always hold
 1. I get back exactly the history that I put in. No change is lost, added or moved by a second,
@@ -18,6 +22,8 @@ None.
    repeats a listed change.
 10. Programs that give no future need no edit, and get the same bytes. Tables already built still
     open, and a device with older code refuses any table that it would misread.
+11. I can write any real zone's name in any mix of capitals, and get that zone.
+12. A name that differs from every zone's in more than its ASCII capitals finds nothing.
 
 ## Other rules
 - A history is never extended by guesswork. With no future, its last offset stays for good.
@@ -31,7 +37,11 @@ None.
   `next_change` reports it.
 - A change applies from its own second, so `next_change` at that second gives the one after it.
 - Changes that are out of order or share a second are refused, and aren't sorted or merged.
-- Any text is a name, and names are compared byte for byte.
+- Any text is a name. `add` compares names byte for byte, and `names` spells each as it was added.
+- In a lookup, `A` to `Z` match `a` to `z`, even in a table that's already built. Every other
+  character matches only itself, and nothing is trimmed.
+- A lookup by a zone's own spelling is a binary search. Among the real zones, any other takes under
+  0.1 ms, whether or not it finds one.
 - An offset can be any `i32` of seconds.
 - A rule makes from 1 to 31 changes a year, each on a fixed date or on a weekday within a fixed
   week. Other patterns, and runs that are too short to save room, are stored as differences.
