@@ -234,10 +234,14 @@ pub fn Builder.build(self) -> List<u8> {
     gives_back(self, Table.open(result), name, initial, changes)
   }
 
-  // It lists the names that were added, and neither lists nor finds any other.
+  // It lists just the names that were added, and finds just those, in any ASCII capitals.
   claim every name: Text {
     Table.open(result).names().has(name) == @zone_histories.has(name)
-      and (Table.open(result).zone(name) is not none) == @zone_histories.has(name)
+  }
+
+  claim every name: Text {
+    (Table.open(result).zone(name) is not none)
+      == any added, _ in @zone_histories { added.equals_no_case_ascii(name) }
   }
 
   bytes = @write()

@@ -100,20 +100,49 @@ spec fn Parts.has_name_before(self, area: Int, end: Int, name: Str) -> Bool {
   any row in @area_bounds.value(area)..end { name.bytes == @areas.value(area) + @places.value(row) }
 }
 
-// Returns the zone that has exactly this name.
+// Whether one of the table's names differs from this in nothing but ASCII capitals.
+spec fn Parts.has_name_no_case(self, name: Str) -> Bool {
+  any listed: Text { @has_name(listed) and listed.equals_no_case_ascii(name) }
+}
+
+// Returns the zone that has this name, whatever its ASCII capitals. If several do, it's the one
+// that's spelled exactly so, or else the first that `names` lists.
 pub fn Table.zone(self, name: Str) -> Zone? {
   from self
 
-  claim if result is some(zone) { identical(zone.parts, @parts) and @parts.has_name(name) }
+  claim if result is some(zone) {
+    identical(zone.parts, @parts) and @parts.has_name_no_case(name)
+  }
+
   claim never allocates
   claim never panics
   claim terminates
 
-  (area_name, place) = split_name(name)
-  area = try @parts.areas.find(0, @parts.areas.count(), area_name)
-  (start, end) = @parts.area_bounds.range(area)
-  row = try @parts.places.find(start, end, place)
+  row = try (@parts.find(name) else @parts.find_no_case(name))
   @parts.history(@parts.zone_histories.get(row))
+}
+
+// Returns the row of the place that has exactly this name.
+fn Parts.find(self, name: Str) -> Int? {
+  (area_name, place) = split_name(name)
+  area = try @areas.find(0, @areas.count(), area_name)
+  (start, end) = @area_bounds.range(area)
+  @places.find(start, end, place)
+}
+
+// Returns the first row that has this name, whatever its capitals. Names are sorted by their bytes,
+// so this can't be a binary search, and several areas may match, such as "LAB/" and "Lab/".
+fn Parts.find_no_case(self, name: Str) -> Int? {
+  (area_name, place) = split_name(name)
+  for area in 0..@areas.count() {
+    if not @areas.get(area).equals_no_case_ascii(area_name) { continue }
+    (start, end) = @area_bounds.range(area)
+    for row in start..end {
+      if @places.get(row).equals_no_case_ascii(place) { return row }
+    }
+  }
+
+  none
 }
 
 // Returns the zones' names, sorted by what's before the last slash and then by the rest.

@@ -57,7 +57,7 @@ test "zones are found by their exact names" {
   table = Table.open(bytes)
   expect table.names() == names.map(name => "{name}")
   for index, name in names { expect (try table.zone(name)).to_local(0) == index }
-  expect ["utc", "A", "B", "A/C", "A/B/", "B/B"].all(name => table.zone(name) is none)
+  expect ["A", "B", "A/C", "A/B/", "B/B"].all(name => table.zone(name) is none)
 }
 
 test "any text is a name, and finds only its own zone" (given: List<Text>) {
@@ -73,7 +73,9 @@ test "any text is a name, and finds only its own zone" (given: List<Text>) {
   for name in names {
     expect (try table.zone(name)).offset_at(0).abbreviation == name
     for near in ["{name}", " {name}", "{name}/", "/{name}", name.upper_ascii()] {
-      expect table.zone(near).map(zone => zone.to_local(0)) == names.find(near)
+      alike = table.names().first_where(listed => listed.lower_ascii() == near.lower_ascii())
+      expected = names.find(near) else names.find(alike else near)
+      expect table.zone(near).map(zone => zone.to_local(0)) == expected
     }
   }
 }
@@ -135,6 +137,12 @@ test "the builder's own check notices a table of any other history" {
   expect not builder.reads_back(packed(winter, changes_at(wrong)))
   expect not builder.reads_back(packed(summer, changes_at([1, 2, 3])))
   expect not builder.reads_back(Builder.new().build()) and not builder.reads_back([])
+}
+
+test "the builder's own check notices a name whose capitals differ" {
+  var builder = Builder.new()
+  builder.add("test/zone", winter, [])
+  expect not builder.reads_back(packed(winter, []))
 }
 
 test "the builder's own check notices an offset that differs, and a zone that wasn't added" {
