@@ -55,6 +55,8 @@ fn main() {
   ]
 
   name_inputs = timing.inputs(names)
+  small_inputs = timing.inputs(names.map(name => name.lower_ascii()))
+  missing_inputs = timing.inputs(names.map(name => "{name[..name.size - 1]}?"))
   table_inputs = timing.inputs([bytes])
   report = timing.run((edit bench) => {
     for (years, inputs) in periods {
@@ -73,6 +75,8 @@ fn main() {
     }
 
     bench.time("zone", name_inputs, name => table.zone(name) is none)
+    bench.time("zone, small letters", small_inputs, name => table.zone(name) is none)
+    bench.time("zone, missing", missing_inputs, name => table.zone(name) is none)
     bench.time("open", table_inputs, input => Table.open(input).zone("UTC") is none)
   })
 

@@ -16,6 +16,7 @@ fn main() {
   // It's every March 1 and September 1, for half a million years.
   try_history("one rule", spaced(1_000_000, half_year), 200)
   try_many_zones()
+  try_one_large_area()
   try_similar_zones(edit rng)
   try_long_history_with_future()
   try_many_futures()
@@ -74,6 +75,26 @@ fn try_many_zones() {
     zone = table.zone("{index % 300}/{index}") else panic("a zone is missing")
     check(zone.to_local(0) == index, "a zone has another's offset")
   }
+}
+
+// A lookup in other capitals scans the area, whose names are all of one size.
+fn try_one_large_area() {
+  count = 100_000
+  var builder = Builder.new()
+  for index in 0..count {
+    builder.add("Area/Zone{index.zero_pad(5)}", Offset { seconds: i32(index) }, [])
+  }
+
+  bytes = builder.build()
+  table = Table.open(bytes)
+  started = Clock.monotonic()
+  for index in 999..count by 1000 {
+    zone = table.zone("AREA/zone{index.zero_pad(5)}") else panic("a zone is missing")
+    check(zone.to_local(0) == index, "a zone has another's offset")
+  }
+
+  Console.print("100 lookups in other capitals among {count} zones: {Clock.monotonic() - started}")
+  check(table.zone("area/{"z".repeat(1_000_000)}") is none, "a very long name found a zone")
 }
 
 // With only two gaps, every search of the shared steps has the most candidates that it will try.

@@ -1,0 +1,31 @@
+// Among the real zones, no lookup takes 0.1 ms, whatever its capitals and whether or not it finds
+// one.
+import packedzones { Table }
+import tzdata
+import ../demo/world
+
+fn main() {
+  bytes = world.pack_files(tzdata.names(), world.start_of_2038)
+  table = Table.open(bytes)
+  var slowest = 0s
+  for name in tzdata.names() {
+    slowest = max(slowest, time_lookup(table, name.lower_ascii(), is_found: true))
+    slowest = max(slowest, time_lookup(table, name.upper_ascii(), is_found: true))
+    slowest = max(slowest, time_lookup(table, "{name[..name.size - 1]}?", is_found: false))
+  }
+
+  Console.print("the slowest lookup: {slowest}")
+  if slowest >= 100us { panic("a lookup is too slow") }
+}
+
+// Returns the best of several tries, so that a busy machine doesn't fail the test.
+fn time_lookup(table: Table, name: Str, is_found: Bool) -> Duration {
+  var best = 1h
+  for _ in 0..20 {
+    started = Clock.monotonic()
+    if (table.zone(name) is not none) != is_found { panic("the lookup of {name} is wrong") }
+    best = min(best, Clock.monotonic() - started)
+  }
+
+  best
+}
