@@ -71,6 +71,15 @@ spec fn Parts.are_sound_names(self) -> Bool {
   @area_bounds.has_bounds(@areas.count(), @places.count())
     and @zone_histories.size == @places.count()
     and @zone_histories.has_indexes(@initial_offsets.size)
+    and @areas.ascends(0, @areas.count())
+    and every area in 0..@areas.count() { @is_sound_area(area) }
+}
+
+spec fn Parts.is_sound_area(self, area: Int) -> Bool {
+  opaque
+  (start, end) = (@area_bounds.value(area), @area_bounds.value(area + 1))
+  @places.ascends(start, end)
+    and every row in start..end { is_split(@areas.value(area), @places.value(row)) }
 }
 
 // Whether `zone` can find every name, and each has a history.
@@ -81,19 +90,35 @@ fn Parts.has_sound_names(self) -> Bool {
   if not @area_bounds.holds_bounds(@areas.count(), @places.count()) { return false }
   if not @areas.is_sorted(0, @areas.count()) { return false }
   for area in 0..@areas.count() {
+    invariant every done in 0..area { @is_sound_area(done) }
+
     (start, end) = @area_bounds.range(area)
     if not is_area(@areas.get(area)) or not @has_sound_places(start, end) { return false }
+    prove @is_sound_area(area)
   }
 
   @zone_histories.size == @places.count() and @zone_histories.holds_indexes(@initial_offsets.size)
 }
 
-fn is_area(text: Str) -> Bool { text.is_empty() or text.ends_with("/") }
+fn is_area(text: Str) -> Bool {
+  claim result == (text.size == 0 or text.bytes[text.size - 1] == '/')
+
+  text.is_empty() or text.ends_with("/")
+}
 
 fn Parts.has_sound_places(self, start: Int, end: Int) -> Bool {
   require 0 <= start <= end <= @places.count()
 
+  claim if result { @places.ascends(start, end) }
+  claim if result {
+    every row in start..end { not @places.value(row).has('/') }
+  }
+
+  claim never panics
+
   for row in start..end {
+    invariant every done in start..row { not @places.value(done).has('/') }
+
     if @places.get(row).has('/') { return false }
   }
 

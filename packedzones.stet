@@ -5,7 +5,7 @@
 
 pub module
 
-part builder, local_time, opening, proofs/local_time, read_back
+part builder, local_time, opening, proofs/local_time, proofs/names, read_back
 
 import crc
 import ./format/columns { Column, Value }
@@ -100,6 +100,20 @@ spec fn Parts.has_name_before(self, area: Int, end: Int, name: Str) -> Bool {
   any row in @area_bounds.value(area)..end { name.bytes == @areas.value(area) + @places.value(row) }
 }
 
+// Whether a row of the places, after the area that it's in, spells a name.
+spec fn Parts.is_named(self, row: Int, name: Str) -> Bool {
+  any area in 0..@areas.count() { @spells(area, row, name) }
+}
+
+spec fn Parts.spells(self, area: Int, row: Int, name: Str) -> Bool {
+  @area_bounds.value(area) <= row < @area_bounds.value(area + 1)
+    and name.bytes == @areas.value(area) + @places.value(row)
+}
+
+spec fn Parts.is_named_no_case(self, row: Int, name: Str) -> Bool {
+  any listed: Text { @is_named(row, listed) and listed.equals_no_case_ascii(name) }
+}
+
 // Whether one of the table's names differs from this in nothing but ASCII capitals.
 spec fn Parts.has_name_no_case(self, name: Str) -> Bool {
   any listed: Text { @has_name(listed) and listed.equals_no_case_ascii(name) }
@@ -110,20 +124,34 @@ spec fn Parts.has_name_no_case(self, name: Str) -> Bool {
 pub fn Table.zone(self, name: Str) -> Zone? {
   from self
 
-  claim if result is some(zone) {
-    identical(zone.parts, @parts) and @parts.has_name_no_case(name)
-  }
-
+  claim (result is not none) == @parts.has_name_no_case(name)
+  claim if result is some(zone) { identical(zone.parts, @parts) }
   claim never allocates
   claim never panics
   claim terminates
 
+  proof matches_itself(@parts, name)
   row = try (@parts.find(name) else @parts.find_no_case(name))
   @parts.history(@parts.zone_histories.get(row))
 }
 
 // Returns the row of the place that has exactly this name.
 fn Parts.find(self, name: Str) -> Int? {
+  proved require @are_sound_names()
+
+  claim if result is some(row) { 0 <= row < @places.count() and @is_named(row, name) }
+  claim every area in 0..@areas.count() {
+    every row: Int {
+      if @spells(area, row, name) { result == row }
+    }
+  } by {
+    splits_as_stored(self, area, row, name, name)
+    texts.all_ascend(@areas, 0, @areas.count())
+    texts.all_ascend(@places, @area_bounds.value(area), @area_bounds.value(area + 1))
+  }
+
+  claim never panics
+
   (area_name, place) = split_name(name)
   area = try @areas.find(0, @areas.count(), area_name)
   (start, end) = @area_bounds.range(area)
@@ -133,12 +161,40 @@ fn Parts.find(self, name: Str) -> Int? {
 // Returns the first row that has this name, whatever its capitals. Names are sorted by their bytes,
 // so this can't be a binary search, and several areas may match, such as "LAB/" and "Lab/".
 fn Parts.find_no_case(self, name: Str) -> Int? {
+  proved require @are_sound_names()
+
+  claim if result is some(row) { 0 <= row < @places.count() and @is_named_no_case(row, name) }
+  claim if result is none { not @has_name_no_case(name) } by {
+    prove every area in 0..@areas.count() {
+      every row: Int {
+        every listed: Text {
+          if @spells(area, row, listed) and listed.equals_no_case_ascii(name) {
+            @matches(area, row, name)
+          }
+        }
+      }
+    } by {
+      splits_as_stored(self, area, row, listed, name)
+    }
+  }
+
+  claim never panics
+
   (area_name, place) = split_name(name)
   for area in 0..@areas.count() {
+    invariant every done in 0..area {
+      every row: Int { not @matches(done, row, name) }
+    }
+
     if not @areas.get(area).equals_no_case_ascii(area_name) { continue }
     (start, end) = @area_bounds.range(area)
     for row in start..end {
-      if @places.get(row).equals_no_case_ascii(place) { return row }
+      invariant every done in start..row { not @matches(area, done, name) }
+
+      if @places.get(row).equals_no_case_ascii(place) {
+        proof joins_as_listed(self, area, row, name)
+        return row
+      }
     }
   }
 
@@ -298,9 +354,36 @@ pub proof fn answers_as_listed(zone: Zone, initial: Offset, changes: [Change], t
   listing.splits_at(zone.changes(), time)
 }
 
+// What a lookup finds is the zone of a listed name that differs from it only in ASCII capitals.
+pub proof fn finds_a_listed_zone(table: Table, name: Str) {
+  require table.zone(name) is not none
+
+  claim any listed in table.names() {
+    listed.equals_no_case_ascii(name) and identical(table.zone(name), table.zone(listed))
+  }
+
+  finds_a_stored_name(table, name)
+}
+
+// A listed name finds its zone in any capitals, unless another differs from it only in those.
+pub proof fn ignores_capitals(table: Table, listed: Text, name: Str) {
+  require table.names().has(listed), listed.equals_no_case_ascii(name)
+  require every other in table.names() { other == listed or not other.equals_no_case_ascii(listed) }
+
+  claim table.zone(name) is not none and identical(table.zone(name), table.zone(listed))
+
+  finds_a_stored_name(table, name)
+}
+
+// Whether two texts are a name up to its last slash, and the rest of it.
+spec fn is_split(area: [u8], place: [u8]) -> Bool {
+  (area.size == 0 or area[area.size - 1] == '/') and not place.has('/')
+}
+
 // Splits a name after its last slash, so that an area such as "Europe/" is stored only once.
 fn split_name(name: Str) -> (Str, Str) {
   claim result.0.bytes + result.1.bytes == name.bytes
+  claim is_split(result.0.bytes, result.1.bytes)
 
   area_size = if name.find_last('/') is some(slash) { slash + 1 } else { 0 }
   (name[..area_size], name[area_size..])

@@ -35,7 +35,8 @@ spec fn Builder.zones_are_in(self, table: Table) -> Bool {
 }
 
 spec fn Builder.zone_is_in(self, table: Table, name: Str, row: Int) -> Bool {
-  table.zone(name) is some(zone)
+  table.parts.has_name(name)
+    and table.zone(name) is some(zone)
     and @histories.entry_list().get(row) is some(entry)
     and zone.stores(entry.key)
 }
@@ -72,6 +73,7 @@ fn Builder.has_same_zones(self, table: Table) -> Bool {
 
   histories = @histories.keys()
   for name, row in @zone_histories {
+    if table.parts.find(name) is none { return false }  // `zone` would accept other capitals.
     zone = table.zone(name) else return false
     if not zone.has_history(histories[row]) { return false }
   }

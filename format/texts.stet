@@ -104,7 +104,7 @@ pub fn Texts.find(self, start: Int, end: Int, wanted: Str) -> Int? {
   if low < end and @get(low) == wanted { low } else { none }
 }
 
-proof fn all_ascend(texts: Texts, start: Int, end: Int) {
+pub proof fn all_ascend(texts: Texts, start: Int, end: Int) {
   require texts.ascends(start, end)
   decreases end - start
 
