@@ -94,7 +94,6 @@ fn Parts.has_sound_names(self) -> Bool {
 
     (start, end) = @area_bounds.range(area)
     if not is_area(@areas.get(area)) or not @has_sound_places(start, end) { return false }
-    prove @is_sound_area(area)
   }
 
   @zone_histories.size == @places.count() and @zone_histories.holds_indexes(@initial_offsets.size)

@@ -145,9 +145,7 @@ fn Parts.find(self, name: Str) -> Int? {
       if @spells(area, row, name) { result == row }
     }
   } by {
-    splits_as_stored(self, area, row, name, name)
-    texts.all_ascend(@areas, 0, @areas.count())
-    texts.all_ascend(@places, @area_bounds.value(area), @area_bounds.value(area + 1))
+    searches_find(self, area, row, name)
   }
 
   claim never panics
@@ -372,7 +370,13 @@ pub proof fn ignores_capitals(table: Table, listed: Text, name: Str) {
 
   claim table.zone(name) is not none and identical(table.zone(name), table.zone(listed))
 
+  // The name finds something, which can only be the listed one's zone.
+  prove table.parts.has_name_no_case(name)
+
   finds_a_stored_name(table, name)
+  prove every other: Text {
+    if other.equals_no_case_ascii(name) { other.equals_no_case_ascii(listed) }
+  }
 }
 
 // Whether two texts are a name up to its last slash, and the rest of it.

@@ -18,21 +18,34 @@ proof fn splits_as_stored(parts: Parts, area: Int, row: Int, listed: Str, name: 
   prove parts.is_sound_area(area)
 }
 
+// The areas and their places are sorted, so the two binary searches can't miss a stored name.
+proof fn searches_find(parts: Parts, area: Int, row: Int, name: Str) {
+  require parts.are_sound_names(), 0 <= area < parts.areas.count(), parts.spells(area, row, name)
+
+  spec start = parts.area_bounds.value(area)
+  spec end = parts.area_bounds.value(area + 1)
+
+  claim parts.areas.find(0, parts.areas.count(), split_name(name).0) == area
+  claim parts.places.find(start, end, split_name(name).1) == row
+
+  // Its parts are stored just as they're asked for.
+  splits_as_stored(parts, area, row, name, name)
+  prove parts.areas.value(area) == split_name(name).0.bytes
+  prove parts.places.value(row) == split_name(name).1.bytes
+
+  // No other row has the same text.
+  prove parts.is_sound_area(area)
+  texts.all_ascend(parts.areas, 0, parts.areas.count())
+  texts.all_ascend(parts.places, start, end)
+}
+
+// Parts that match are, together, a listed name that matches.
 proof fn joins_as_listed(parts: Parts, area: Int, row: Int, name: Str) {
   require parts.are_sound_names(), 0 <= area < parts.areas.count(), parts.matches(area, row, name)
 
   claim parts.is_named_no_case(row, name)
 
   prove (parts.areas.get(area).bytes + parts.places.get(row).bytes).equals_no_case_ascii(name.bytes)
-
-  is_a_name(parts, area, row, "{parts.areas.get(area)}{parts.places.get(row)}", name)
-}
-
-proof fn is_a_name(parts: Parts, area: Int, row: Int, listed: Text, name: Str) {
-  require 0 <= area < parts.areas.count(), parts.spells(area, row, listed)
-  require listed.equals_no_case_ascii(name)
-
-  claim parts.is_named_no_case(row, name)
 }
 
 proof fn matches_itself(parts: Parts, name: Text) {
@@ -52,9 +65,7 @@ proof fn finds_a_stored_name(table: Table, name: Str) {
       and identical(table.zone(name), table.zone(listed))
   }
 
-  matches_itself(table.parts, name)
   if (table.parts.find(name) else table.parts.find_no_case(name)) is some(row) {
-    prove table.parts.is_named_no_case(row, name)
     prove every listed: Text {
       if table.parts.is_named(row, listed) {
         table.parts.has_name(listed) and identical(table.zone(name), table.zone(listed))
