@@ -242,6 +242,8 @@ pub fn Builder.build(self) -> List<u8> {
   claim every name: Text {
     (Table.open(result).zone(name) is not none)
       == any added, _ in @zone_histories { added.equals_no_case_ascii(name) }
+  } by {
+    finds_just_stored_names(Table.open(result), name)
   }
 
   bytes = @write()

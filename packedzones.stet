@@ -102,6 +102,7 @@ spec fn Parts.has_name_before(self, area: Int, end: Int, name: Str) -> Bool {
 
 // Whether a row of the places, after the area that it's in, spells a name.
 spec fn Parts.is_named(self, row: Int, name: Str) -> Bool {
+  opaque
   any area in 0..@areas.count() { @spells(area, row, name) }
 }
 
@@ -124,75 +125,55 @@ spec fn Parts.has_name_no_case(self, name: Str) -> Bool {
 pub fn Table.zone(self, name: Str) -> Zone? {
   from self
 
-  claim (result is not none) == @parts.has_name_no_case(name)
+  // `finds_just_listed_names` and the two lemmas after it say what's found. As claims here, a
+  // program that imports the package would have to prove them again.
   claim if result is some(zone) { identical(zone.parts, @parts) }
   claim never allocates
   claim never panics
   claim terminates
 
-  proof matches_itself(@parts, name)
-  row = try (@parts.find(name) else @parts.find_no_case(name))
+  row = try (@find(name) else @find_no_case(name))
   @parts.history(@parts.zone_histories.get(row))
 }
 
 // Returns the row of the place that has exactly this name.
-fn Parts.find(self, name: Str) -> Int? {
-  proved require @are_sound_names()
-
-  claim if result is some(row) { 0 <= row < @places.count() and @is_named(row, name) }
-  claim every area in 0..@areas.count() {
-    every row: Int {
-      if @spells(area, row, name) { result == row }
-    }
-  } by {
-    searches_find(self, area, row, name)
+fn Table.find(self, name: Str) -> Int? {
+  claim if result is some(row) {
+    0 <= row < @parts.places.count() and @parts.is_named(row, name)
   }
 
   claim never panics
 
   (area_name, place) = split_name(name)
-  area = try @areas.find(0, @areas.count(), area_name)
-  (start, end) = @area_bounds.range(area)
-  @places.find(start, end, place)
+  area = try @parts.areas.find(0, @parts.areas.count(), area_name)
+  (start, end) = @parts.area_bounds.range(area)
+  @parts.places.find(start, end, place)
 }
 
 // Returns the first row that has this name, whatever its capitals. Names are sorted by their bytes,
 // so this can't be a binary search, and several areas may match, such as "LAB/" and "Lab/".
-fn Parts.find_no_case(self, name: Str) -> Int? {
-  proved require @are_sound_names()
-
-  claim if result is some(row) { 0 <= row < @places.count() and @is_named_no_case(row, name) }
-  claim if result is none { not @has_name_no_case(name) } by {
-    prove every area in 0..@areas.count() {
-      every row: Int {
-        every listed: Text {
-          if @spells(area, row, listed) and listed.equals_no_case_ascii(name) {
-            @matches(area, row, name)
-          }
-        }
-      }
-    } by {
-      splits_as_stored(self, area, row, listed, name)
+fn Table.find_no_case(self, name: Str) -> Int? {
+  claim match result {
+    some(row) => any area in 0..@parts.areas.count() { @parts.matches(area, row, name) }
+    none => every area in 0..@parts.areas.count() {
+      every row: Int { not @parts.matches(area, row, name) }
     }
   }
 
   claim never panics
 
   (area_name, place) = split_name(name)
-  for area in 0..@areas.count() {
+  for area in 0..@parts.areas.count() {
     invariant every done in 0..area {
-      every row: Int { not @matches(done, row, name) }
+      every row: Int { not @parts.matches(done, row, name) }
     }
 
-    if not @areas.get(area).equals_no_case_ascii(area_name) { continue }
-    (start, end) = @area_bounds.range(area)
+    if not @parts.areas.get(area).equals_no_case_ascii(area_name) { continue }
+    (start, end) = @parts.area_bounds.range(area)
     for row in start..end {
-      invariant every done in start..row { not @matches(area, done, name) }
+      invariant every done in start..row { not @parts.matches(area, done, name) }
 
-      if @places.get(row).equals_no_case_ascii(place) {
-        proof joins_as_listed(self, area, row, name)
-        return row
-      }
+      if @parts.places.get(row).equals_no_case_ascii(place) { return row }
     }
   }
 
@@ -352,6 +333,14 @@ pub proof fn answers_as_listed(zone: Zone, initial: Offset, changes: [Change], t
   listing.splits_at(zone.changes(), time)
 }
 
+// A lookup succeeds exactly when a listed name differs from it in nothing but ASCII capitals.
+pub proof fn finds_just_listed_names(table: Table, name: Str) {
+  claim (table.zone(name) is not none)
+    == any listed in table.names() { listed.equals_no_case_ascii(name) }
+
+  finds_just_stored_names(table, name)
+}
+
 // What a lookup finds is the zone of a listed name that differs from it only in ASCII capitals.
 pub proof fn finds_a_listed_zone(table: Table, name: Str) {
   require table.zone(name) is not none
@@ -371,6 +360,7 @@ pub proof fn ignores_capitals(table: Table, listed: Text, name: Str) {
   claim table.zone(name) is not none and identical(table.zone(name), table.zone(listed))
 
   // The name finds something, which can only be the listed one's zone.
+  finds_just_stored_names(table, name)
   prove table.parts.has_name_no_case(name)
 
   finds_a_stored_name(table, name)
@@ -388,6 +378,7 @@ spec fn is_split(area: [u8], place: [u8]) -> Bool {
 fn split_name(name: Str) -> (Str, Str) {
   claim result.0.bytes + result.1.bytes == name.bytes
   claim is_split(result.0.bytes, result.1.bytes)
+  claim never panics
 
   area_size = if name.find_last('/') is some(slash) { slash + 1 } else { 0 }
   (name[..area_size], name[area_size..])

@@ -73,7 +73,7 @@ fn Builder.has_same_zones(self, table: Table) -> Bool {
 
   histories = @histories.keys()
   for name, row in @zone_histories {
-    if table.parts.find(name) is none { return false }  // `zone` would accept other capitals.
+    if table.find(name) is none { return false }  // `zone` would accept other capitals.
     zone = table.zone(name) else return false
     if not zone.has_history(histories[row]) { return false }
   }

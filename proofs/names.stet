@@ -16,6 +16,30 @@ proof fn splits_as_stored(parts: Parts, area: Int, row: Int, listed: Str, name: 
   claim parts.matches(area, row, name)
 
   prove parts.is_sound_area(area)
+
+  (asked_area, asked_place) = split_name(name)
+  splits_alike(
+    parts.areas.value(area),
+    parts.places.value(row),
+    asked_area.bytes,
+    asked_place.bytes,
+  )
+}
+
+proof fn splits_alike(area: [u8], place: [u8], other_area: [u8], other_place: [u8]) {
+  require is_split(area, place), is_split(other_area, other_place)
+  require (area + place).equals_no_case_ascii(other_area + other_place)
+
+  claim area.equals_no_case_ascii(other_area) and place.equals_no_case_ascii(other_place)
+
+  // The slash that ends the longer area would be in the other's place.
+  (name, other) = (area + place, other_area + other_place)
+  last = max(area.size, other_area.size) - 1
+  prove if last >= 0 { name[last] == '/' and other[last] == '/' }
+  prove area.size == other_area.size
+  prove every at in 0..place.size {
+    place[at] == name[area.size + at] and other_place[at] == other[area.size + at]
+  }
 }
 
 // The areas and their places are sorted, so the two binary searches can't miss a stored name.
@@ -48,12 +72,55 @@ proof fn joins_as_listed(parts: Parts, area: Int, row: Int, name: Str) {
   prove (parts.areas.get(area).bytes + parts.places.get(row).bytes).equals_no_case_ascii(name.bytes)
 }
 
-proof fn matches_itself(parts: Parts, name: Text) {
-  claim every row: Int {
-    if parts.is_named(row, name) { parts.is_named_no_case(row, name) }
+proof fn finds_exactly(table: Table, row: Int, name: Str) {
+  require table.parts.is_named(row, name)
+
+  claim table.find(name) == row
+
+  prove every area in 0..table.parts.areas.count() {
+    if table.parts.spells(area, row, name) { table.find(name) == row }
+  } by {
+    searches_find(table.parts, area, row, name)
+  }
+}
+
+// The scan finds a name that matches, if there is one.
+proof fn scan_finds(table: Table, name: Str) {
+  spec parts = table.parts
+
+  claim match table.find_no_case(name) {
+    some(row) => parts.is_named_no_case(row, name)
+    none => not parts.has_name_no_case(name)
   }
 
-  prove name.equals_no_case_ascii(name)
+  prove every area in 0..parts.areas.count() {
+    every row: Int {
+      if parts.matches(area, row, name) { parts.is_named_no_case(row, name) }
+    }
+  } by {
+    joins_as_listed(parts, area, row, name)
+  }
+
+  prove every area in 0..parts.areas.count() {
+    every row: Int {
+      every listed: Text {
+        if parts.spells(area, row, listed) and listed.equals_no_case_ascii(name) {
+          parts.matches(area, row, name)
+        }
+      }
+    }
+  } by {
+    splits_as_stored(parts, area, row, listed, name)
+  }
+}
+
+proof fn matches_itself(name: Text) { claim name.equals_no_case_ascii(name) }
+
+proof fn finds_just_stored_names(table: Table, name: Str) {
+  claim (table.zone(name) is not none) == table.parts.has_name_no_case(name)
+
+  matches_itself(name)
+  scan_finds(table, name)
 }
 
 proof fn finds_a_stored_name(table: Table, name: Str) {
@@ -65,13 +132,15 @@ proof fn finds_a_stored_name(table: Table, name: Str) {
       and identical(table.zone(name), table.zone(listed))
   }
 
-  if (table.parts.find(name) else table.parts.find_no_case(name)) is some(row) {
+  matches_itself(name)
+  scan_finds(table, name)
+  if (table.find(name) else table.find_no_case(name)) is some(row) {
     prove every listed: Text {
       if table.parts.is_named(row, listed) {
         table.parts.has_name(listed) and identical(table.zone(name), table.zone(listed))
       }
     } by {
-      prove table.parts.find(listed) == row
+      finds_exactly(table, row, listed)
     }
   }
 }
