@@ -164,10 +164,6 @@ fn Table.find_no_case(self, name: Str) -> Int? {
 
   (area_name, place) = split_name(name)
   for area in 0..@parts.areas.count() {
-    invariant every done in 0..area {
-      every row: Int { not @parts.matches(done, row, name) }
-    }
-
     if not @parts.areas.get(area).equals_no_case_ascii(area_name) { continue }
     (start, end) = @parts.area_bounds.range(area)
     for row in start..end {

@@ -16,30 +16,6 @@ proof fn splits_as_stored(parts: Parts, area: Int, row: Int, listed: Str, name: 
   claim parts.matches(area, row, name)
 
   prove parts.is_sound_area(area)
-
-  (asked_area, asked_place) = split_name(name)
-  splits_alike(
-    parts.areas.value(area),
-    parts.places.value(row),
-    asked_area.bytes,
-    asked_place.bytes,
-  )
-}
-
-proof fn splits_alike(area: [u8], place: [u8], other_area: [u8], other_place: [u8]) {
-  require is_split(area, place), is_split(other_area, other_place)
-  require (area + place).equals_no_case_ascii(other_area + other_place)
-
-  claim area.equals_no_case_ascii(other_area) and place.equals_no_case_ascii(other_place)
-
-  // The slash that ends the longer area would be in the other's place.
-  (name, other) = (area + place, other_area + other_place)
-  last = max(area.size, other_area.size) - 1
-  prove if last >= 0 { name[last] == '/' and other[last] == '/' }
-  prove area.size == other_area.size
-  prove every at in 0..place.size {
-    place[at] == name[area.size + at] and other_place[at] == other[area.size + at]
-  }
 }
 
 // The areas and their places are sorted, so the two binary searches can't miss a stored name.
@@ -132,7 +108,6 @@ proof fn finds_a_stored_name(table: Table, name: Str) {
       and identical(table.zone(name), table.zone(listed))
   }
 
-  matches_itself(name)
   scan_finds(table, name)
   if (table.find(name) else table.find_no_case(name)) is some(row) {
     prove every listed: Text {
