@@ -37,6 +37,9 @@ before futures refuses such a table as malformed, since it takes the extra for a
 and in steps, clauses and indexes that nothing uses. A history's lowest and highest offsets need
 only enclose those that it has.
 
+Names are stored as they were spelled, and sorted by their bytes. A lookup is a binary search of the
+areas and then the places. If that finds nothing, it scans them, ignoring ASCII capitals.
+
 A query finds its stretch by a binary search of the starts. It then takes at most 31 steps, or works
 out the year and evaluates a few of the rule's clauses.
 

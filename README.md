@@ -42,7 +42,7 @@ That prints `at 1824942600, and again at 1824946200`. A universal time is a coun
 | `builder.add_with_future(name, initial, changes, future)` | Adds a zone that follows a POSIX TZ rule after its last change (see below) |
 | `builder.build()` | Returns the table's bytes, which FORMAT.md describes |
 | `Table.open(bytes)` | Checks the bytes and borrows them. It fails if they're damaged |
-| `table.zone(name)`, `table.names()` | Finds a zone, or lists them all |
+| `table.zone(name)`, `table.names()` | Finds a zone whatever its ASCII capitals, or lists them all as they were added |
 | `zone.to_local(universal)` | Returns the local time |
 | `zone.offset_at(universal)` | Returns the offset's seconds, abbreviation and daylight saving flag |
 | `zone.to_universal(local)` | Returns one instant, both instants, or the change that skipped it |
@@ -53,6 +53,14 @@ That prints `at 1824942600, and again at 1824946200`. A universal time is a coun
 which is a billion years. A query's time has to be within 2^62, or it panics.
 
 demo/ packs the real zones and asks about Paris: `stet build demo/main.stet -o tmp/demo && tmp/demo`.
+
+## Names
+`table.zone("europe/paris")` finds `Europe/Paris`, even in a table that's already built. `A` to `Z`
+match `a` to `z`, and every other character matches only itself, so `É` isn't `é`. Nothing is
+trimmed.
+
+`add` still takes `Lab` and `LAB` for different names. In a table that has both, each spelling finds
+its own zone, and any other, such as `lab`, finds the one that `names` lists first.
 
 ## A zone's future
 The usual zone files stop listing changes, and end with a POSIX TZ rule for all later years. Give
@@ -101,10 +109,14 @@ These are from bench/main.stet on one x86-64 core, with a random real zone for e
 With the zones' futures these are the same, and any later year is as fast as this one. The futures
 add 5 bytes to a table that lists changes up to 2038, and 2.7% to one of the slim files.
 
-Finding a zone takes 130 ns, and opening either table 0.09 ms. A million changes build in half a
-second. `to_universal` makes one more lookup for each change that's within the zone's range of
-offsets of the time, so it's slower if an invented zone has huge offsets and frequent changes. With
-a million changes in that range, one call takes 0.2 s.
+Finding a zone by its own spelling takes 130 ns. Other capitals take about twice as long, and a name
+that isn't there about 1 µs, plus 0.05 ms for each megabyte of it. Those two scan the areas, and
+then the names in the area, so among 100,000 zones in one area they can take about 0.7 ms.
+
+Opening either table takes 0.09 ms. A million changes build in half a second. `to_universal` makes
+one more lookup for each change that's within the zone's range of offsets of the time, so it's
+slower if an invented zone has huge offsets and frequent changes. With a million changes in that
+range, one call takes 0.2 s.
 
 A table from someone you don't trust can cost far more than a real one of its size:
 - `open` checks up to 400 years of each run that has two changes within 18 days, so a table of
@@ -115,9 +127,14 @@ A table from someone you don't trust can cost far more than a real one of its si
 ## What's proved
 - **You get back the history that you put in, or no table.** `add` accepts exactly the zones whose
   name is new and whose changes are in order and in range, and disturbs no other. If `build`
-  returns, its table opens, and `names` lists and `zone` finds each name that was added, and no
-  other. At every time, `offset_at`, `to_local` and `next_change` then answer as your list does.
-  This rests on a check that `build` makes on every call. That the check never fails is only tested.
+  returns, its table opens, `names` lists each name that was added and no other, and `zone` finds
+  each by that spelling. At every time, `offset_at`, `to_local` and `next_change` then answer as
+  your list does. This rests on a check that `build` makes on every call. That the check never fails
+  is only tested.
+- **A zone is found in any capitals, in any table that opens.** `zone` finds one exactly when a
+  listed name differs from yours in nothing but ASCII capitals, and it's the zone of such a name. So
+  a name finds its own zone in any capitals, unless the table has another that differs only in
+  those.
 - **A future is as good as listing its changes.** Take the rule that was read from the text. A zone
   that `add_with_future` accepts has your changes, untouched, and then each of the rule's that's
   later and in range, once each and in order. All of the above holds for that list. A rule with
@@ -159,6 +176,8 @@ proves some of its claims again, which can take half a minute the first time.
   adding one never panics. Futures are compared with the `zone` library for every real zone up to
   2138, and with a plain list for invented rules, out to both ends of the range of times.
 - That `names` is sorted, and has no name twice.
+- That where several names match and none exactly, `zone` finds the first that's listed. That no two
+  real zones' names differ only in capitals, and that looking among them takes under 0.1 ms.
 - That the bytes are as FORMAT.md says, and that `open` refuses those that aren't, such as a table
   with spare bytes at its end, or with a count so large that checking it would take years. FORMAT.md
   names the harmless differences that it lets through.
