@@ -135,12 +135,14 @@ A table from someone you don't trust can cost far more than a real one of its si
   listed name differs from yours in nothing but ASCII capitals, and it's the zone of such a name. So
   a name finds its own zone in any capitals, unless the table has another that differs only in
   those.
-- **A future is as good as listing its changes.** Take the rule that was read from the text. A zone
-  that `add_with_future` accepts has your changes, untouched, and then each of the rule's that's
-  later and in range, once each and in order. All of the above holds for that list. A rule with
-  changes is accepted only if they take turns in every year, and then just if your last change brings
-  in the offset of the season that it falls in. A refusal changes nothing, and no text makes the
-  parser panic. That the text is read rightly is only tested.
+- **A future is as good as listing its changes.** A zone that `add_with_future` accepts has your
+  changes, untouched, and then each of the future's that's later and in range, once each and in
+  order. All of the above holds for that list. A refusal changes nothing, and no text makes the
+  parser panic. Working out a future's dates and offsets from its text is only tested.
+- **A future that contradicts your history is refused.** This is proved for a future that changes
+  the clocks. Its two changes have to take turns in every year, and your last change has to bring in
+  the offset that the future gives at that second. For one that never changes them, such as `JST-9`,
+  it's only tested.
 - **Local times are exact, in any table that opens.** `to_universal` gives every instant that shows
   a local time and no other, earlier first. It says "skipped" exactly when there's none, and names
   the change that first took the clocks past it. For three or more, it gives the first, the last and
@@ -152,7 +154,7 @@ A table from someone you don't trust can cost far more than a real one of its si
 - **Nothing is unpacked.** Opening a table, finding a zone and the queries never allocate.
 - A column of numbers and a step read back as they were written, and the steps that a zone shares
   are, byte for byte, the ones that it would have stored.
-- A rule's dates follow the Gregorian calendar, and land on the weekday and second that it names.
+- A stored rule follows the Gregorian calendar, and lands on the weekday and second that it names.
 
 The claims about `each_instant` are in proved.stet, and are proved for a `visit` that counts the
 instants or lists them. What your own `visit` does is up to you. A program that imports this package
@@ -172,9 +174,11 @@ proves some of its claims again, which can take half a minute the first time.
   writing the table's parts in the right order, aren't proved. They're compared with Stet's `zone`
   library at every change of every real zone, and with a plain list on invented histories: regular,
   erratic, nearly alike, and at the ends of the ranges.
-- Which texts are readable, what offsets and dates they name, which refusal a future gets, and that
-  adding one never panics. Futures are compared with the `zone` library for every real zone up to
-  2138, and with a plain list for invented rules, out to both ends of the range of times.
+- What a future's text means: whether it's readable, its offsets and dates, which date starts
+  daylight time, and whether that lasts all year. Also that a good future is accepted, which refusal
+  a bad one gets, and that adding one never panics. Futures are compared with the `zone` library for
+  every real zone up to 2138, and with a plain list for invented rules, out to both ends of the
+  range of times.
 - That `names` is sorted, and has no name twice.
 - That where several names match and none exactly, `zone` finds the first that's listed. That no two
   real zones' names differ only in capitals, and that looking among them takes under 0.1 ms.
