@@ -8,7 +8,7 @@ project=$(mktemp -d)
 trap 'rm -rf "$project"' EXIT
 cd "$project"
 cp "$package/package.stet" .
-mkdir -p src/pack
+mkdir -p src/any src/pack
 
 cat > src/main.stet <<'END'
 must not panic
@@ -39,6 +39,27 @@ fn main() -> u8 {
 }
 END
 
+# Releasing this one proves the same for any bytes, name and time, and for every kind of answer.
+cat > src/any/main.stet <<'END'
+must not panic
+
+import io
+import local/packedzones { Table, Time }
+
+fn main() -> u8 {
+  [name, number] = Env.args() else return 2
+  bytes = io.read_stdin()
+  table = Table.open(bytes)
+  zone = table.zone("{name}") else return 2
+  time = Time.of(number.to_int() else return 2) else return 2
+  Console.print("{zone.to_local(time)} {zone.to_universal(time)}")
+  Console.print(zone.offset_at(time).abbreviation)
+  if zone.next_change(time) is some(change) { Console.print("{change.at}") }
+  zone.each_instant(time, instant => Console.print("{instant}"))
+  0
+}
+END
+
 # The table is built elsewhere, by a program that has no mark.
 cat > src/pack/main.stet <<'END'
 import io
@@ -58,7 +79,9 @@ fn main() {
 END
 
 stet add "$package" local/packedzones
-stet run src/pack/main.stet > table
+stet build src/pack/main.stet --dev -o pack
+./pack > table
+stet release src/any/main.stet -o any
 stet release src/main.stet -o device
 
 ./device < table > answers
