@@ -68,11 +68,11 @@ spec fn Parts.are_sound(self) -> Bool {
 }
 
 spec fn Parts.are_sound_names(self) -> Bool {
-  @area_bounds.has_bounds(@areas.count(), @places.count())
-    and @zone_histories.size == @places.count()
+  @area_bounds.has_bounds(@areas.size, @places.size)
+    and @zone_histories.size == @places.size
     and @zone_histories.has_indexes(@initial_offsets.size)
-    and @areas.ascends(0, @areas.count())
-    and every area in 0..@areas.count() { @is_sound_area(area) }
+    and @areas.ascends(0, @areas.size)
+    and every area in 0..@areas.size { @is_sound_area(area) }
 }
 
 spec fn Parts.is_sound_area(self, area: Int) -> Bool {
@@ -87,16 +87,16 @@ fn Parts.has_sound_names(self) -> Bool {
   claim if result { @are_sound_names() }
   claim never panics
 
-  if not @area_bounds.holds_bounds(@areas.count(), @places.count()) { return false }
-  if not @areas.is_sorted(0, @areas.count()) { return false }
-  for area in 0..@areas.count() {
+  if not @area_bounds.holds_bounds(@areas.size, @places.size) { return false }
+  if not @areas.is_sorted(0, @areas.size) { return false }
+  for area in 0..@areas.size {
     invariant every done in 0..area { @is_sound_area(done) }
 
     (start, end) = @area_bounds.range(area)
     if not is_area(@areas.get(area)) or not @has_sound_places(start, end) { return false }
   }
 
-  @zone_histories.size == @places.count() and @zone_histories.holds_indexes(@initial_offsets.size)
+  @zone_histories.size == @places.size and @zone_histories.holds_indexes(@initial_offsets.size)
 }
 
 fn is_area(text: Str) -> Bool {
@@ -106,7 +106,7 @@ fn is_area(text: Str) -> Bool {
 }
 
 fn Parts.has_sound_places(self, start: Int, end: Int) -> Bool {
-  require 0 <= start <= end <= @places.count()
+  require 0 <= start <= end <= @places.size
 
   claim if result { @places.ascends(start, end) }
   claim if result {
@@ -126,7 +126,7 @@ fn Parts.has_sound_places(self, start: Int, end: Int) -> Bool {
 
 spec fn Parts.are_sound_offsets(self) -> Bool {
   @offset_labels.size == @offset_seconds.size
-    and @offset_labels.has_indexes(2 * @abbreviations.count())
+    and @offset_labels.has_indexes(2 * @abbreviations.size)
     and every row in 0..@offset_seconds.size { -(1 << 31) <= @offset_seconds.value(row) < 1 << 31 }
 }
 
@@ -145,7 +145,7 @@ fn Parts.has_sound_offsets(self, table_size: Size) -> Bool {
     if i32.of(@offset_seconds.get(row)) is none { return false }
   }
 
-  @offset_labels.holds_indexes(2 * @abbreviations.count())
+  @offset_labels.holds_indexes(2 * @abbreviations.size)
 }
 
 spec fn Parts.are_sound_histories(self) -> Bool {
@@ -154,7 +154,7 @@ spec fn Parts.are_sound_histories(self) -> Bool {
 
 spec fn Parts.are_sound_rows(self) -> Bool {
   count = @initial_offsets.size
-  @history_bounds.has_bounds(count, @stretches.count())
+  @history_bounds.has_bounds(count, @stretches.size)
     and @lowest_offsets.size == count
     and @lowest_offsets.has_indexes(@offset_seconds.size)
     and @highest_offsets.size == count
@@ -182,8 +182,8 @@ fn Parts.has_sound_histories(self) -> Bool {
 
   count = @initial_offsets.size
   offset_count = @offset_seconds.size
-  has_sound_rows = count <= @places.count()
-    and @history_bounds.holds_bounds(count, @stretches.count())
+  has_sound_rows = count <= @places.size
+    and @history_bounds.holds_bounds(count, @stretches.size)
     and @lowest_offsets.size == count
     and @lowest_offsets.holds_indexes(offset_count)
     and @highest_offsets.size == count

@@ -89,7 +89,7 @@ spec fn Parts.has_offset(self, number: Int, offset: Offset) -> Bool {
 
 // Whether a name is one of the table's areas, followed by one of that area's places.
 spec fn Parts.has_name(self, name: Str) -> Bool {
-  any area in 0..@areas.count() { @area_has_name(area, name) }
+  any area in 0..@areas.size { @area_has_name(area, name) }
 }
 
 spec fn Parts.area_has_name(self, area: Int, name: Str) -> Bool {
@@ -103,7 +103,7 @@ spec fn Parts.has_name_before(self, area: Int, end: Int, name: Str) -> Bool {
 // Whether a row of the places, after the area that it's in, spells a name.
 spec fn Parts.is_named(self, row: Int, name: Str) -> Bool {
   opaque
-  any area in 0..@areas.count() { @spells(area, row, name) }
+  any area in 0..@areas.size { @spells(area, row, name) }
 }
 
 spec fn Parts.spells(self, area: Int, row: Int, name: Str) -> Bool {
@@ -138,14 +138,12 @@ pub fn Table.zone(self, name: Str) -> Zone? {
 
 // Returns the row of the place that has exactly this name.
 fn Table.find(self, name: Str) -> Int? {
-  claim if result is some(row) {
-    0 <= row < @parts.places.count() and @parts.is_named(row, name)
-  }
+  claim if result is some(row) { 0 <= row < @parts.places.size and @parts.is_named(row, name) }
 
   claim never panics
 
   (area_name, place) = split_name(name)
-  area = try @parts.areas.find(0, @parts.areas.count(), area_name)
+  area = try @parts.areas.find(0, @parts.areas.size, area_name)
   (start, end) = @parts.area_bounds.range(area)
   @parts.places.find(start, end, place)
 }
@@ -154,8 +152,8 @@ fn Table.find(self, name: Str) -> Int? {
 // so this can't be a binary search, and several areas may match, such as "LAB/" and "Lab/".
 fn Table.find_no_case(self, name: Str) -> Int? {
   claim match result {
-    some(row) => any area in 0..@parts.areas.count() { @parts.matches(area, row, name) }
-    none => every area in 0..@parts.areas.count() {
+    some(row) => any area in 0..@parts.areas.size { @parts.matches(area, row, name) }
+    none => every area in 0..@parts.areas.size {
       every row: Int { not @parts.matches(area, row, name) }
     }
   }
@@ -163,7 +161,7 @@ fn Table.find_no_case(self, name: Str) -> Int? {
   claim never panics
 
   (area_name, place) = split_name(name)
-  for area in 0..@parts.areas.count() {
+  for area in 0..@parts.areas.size {
     if not @parts.areas.get(area).equals_no_case_ascii(area_name) { continue }
     (start, end) = @parts.area_bounds.range(area)
     for row in start..end {
@@ -183,7 +181,7 @@ pub fn Table.names(self) -> List<Text> {
   claim terminates
 
   var names = List<Text>()
-  for area in 0..@parts.areas.count() {
+  for area in 0..@parts.areas.size {
     spec earlier = names
     (start, end) = @parts.area_bounds.range(area)
     for row in start..end {

@@ -6,7 +6,7 @@ fn Builder.reads_back(self, bytes: [u8]) -> Bool {
   claim if result { Table.open(bytes) returns table and @is_in(table) }
 
   table = Table.open(bytes) catch _ { return false }
-  table.parts.places.count() == @zone_histories.size
+  table.parts.places.size == @zone_histories.size
     and @has_every_name(table)
     and @has_same_offsets(table.parts)
     and @has_same_zones(table)

@@ -41,13 +41,14 @@ pub type Timeline {
 }
 
 pub type Stretches {
+  pub readonly size: Size,
   starts: Column,
   offsets: Column,
   bodies: Column,
   extras: Column,  // A list's previous offset, or a run's count.
   rules: Rules,
   step_bytes: [u8],  // These end with `steps.reach` bytes of padding.
-} where offsets.size == starts.size and bodies.size == starts.size and extras.size == starts.size
+} where starts.size == size and offsets.size == size and bodies.size == size and extras.size == size
 
 // The changes that the stretches first..end stand for.
 pub spec fn Stretches.changes(self, first: Int, end: Int) -> [Entry] {
@@ -98,7 +99,7 @@ spec fn Stretches.state_after(self, row: Int, list: Listed, count: Int) -> State
 
 // Whether the stretches first..end can be read, and give changes that are in order and in range.
 pub spec fn Stretches.are_sound(self, first: Int, end: Int) -> Bool {
-  0 <= first <= end <= @count()
+  0 <= first <= end <= @size
     and is_ordered(@changes(first, end))
     and every row in first..end { @is_sound_row(row) }
 }
@@ -177,6 +178,7 @@ pub fn read(bytes: [u8], edit at: Int) -> Stretches? {
   extras = try columns.read(bytes, edit at)
   if [offsets.size, bodies.size, extras.size].any(size => size != starts.size) { return none }
   Stretches {
+    size: starts.size,
     starts,
     offsets,
     bodies,
@@ -195,12 +197,10 @@ fn read_step_bytes(bytes: [u8], edit at: Int) -> [u8]? {
   bytes.slice(start, at)
 }
 
-pub fn Stretches.count(self) -> Size { @starts.size }
-
 // Whether the stretches first..end can be read, have only allowed offsets, and give changes that
 // are in order and in range.
 pub fn Stretches.is_sound(self, first: Int, end: Int, allowed: Allowed) -> Bool {
-  require 0 <= first <= end <= @count()
+  require 0 <= first <= end <= @size
 
   claim if result {
     @are_sound(first, end) and allowed.includes_all(@changes(first, end))
@@ -224,7 +224,7 @@ pub fn Stretches.is_sound(self, first: Int, end: Int, allowed: Allowed) -> Bool 
 
 // Returns the time of a stretch's last change, or none if it isn't sound.
 fn Stretches.checked_end(self, row: Int, allowed: Allowed) -> Int? {
-  require 0 <= row < @count()
+  require 0 <= row < @size
   spec changes = @row_changes(row)
 
   claim if result is some(end) {
@@ -242,7 +242,7 @@ fn Stretches.checked_end(self, row: Int, allowed: Allowed) -> Int? {
 }
 
 fn Stretches.checked_list_end(self, row: Int, list: Listed, allowed: Allowed) -> Value? {
-  proved require 0 <= row < @count(), 0 <= list.size <= max_body_size
+  proved require 0 <= row < @size, 0 <= list.size <= max_body_size
   proved require @starts.value(row) < 1 << 55, allowed.includes(@offsets.value(row))
   spec changes = @listed_changes(row, list)
 
@@ -274,7 +274,7 @@ fn Stretches.checked_list_end(self, row: Int, list: Listed, allowed: Allowed) ->
 }
 
 inline fn Stretches.body(self, row: Int) -> Body {
-  proved require 0 <= row < @count()
+  proved require 0 <= row < @size
 
   claim result == @body_of(row)
   claim never panics
@@ -316,7 +316,7 @@ pub fn Stretches.timeline(self, first: Int, end: Int, initial: Int) -> Timeline 
 
 // Returns the time and the offset of a stretch's last change.
 fn Stretches.last_change(self, row: Int) -> (Int, Int) {
-  proved require 0 <= row < @count(), @is_sound_row(row)
+  proved require 0 <= row < @size, @is_sound_row(row)
 
   claim @row_changes(row).last() == Entry { at: result.0, offset: result.1 }
   claim never panics
@@ -376,7 +376,7 @@ pub inline fn Stretches.period_at(self, timeline: Timeline, time: Int) -> Period
 
 // Returns the period that holds a time, as if the stretch's last change were the zone's last.
 inline fn Stretches.row_period_at(self, row: Int, time: Int) -> Period {
-  proved require 0 <= row < @count(), @is_sound_row(row), @starts.value(row) <= time < 1 << 55
+  proved require 0 <= row < @size, @is_sound_row(row), @starts.value(row) <= time < 1 << 55
 
   claim is_period_at(result, 0, @row_changes(row), time)
   claim never panics
@@ -390,7 +390,7 @@ inline fn Stretches.row_period_at(self, row: Int, time: Int) -> Period {
 // Returns the period that holds a time, as if the list's last change were the zone's last.
 inline fn Stretches.listed_period_at(self, row: Int, list: Listed, time: Int) -> Period {
   spec changes = @listed_changes(row, list)
-  proved require 0 <= row < @count(), 0 <= list.size <= max_body_size, @starts.value(row) <= time
+  proved require 0 <= row < @size, 0 <= list.size <= max_body_size, @starts.value(row) <= time
   proved require @can_step_through(row, list), is_ordered(changes)
 
   claim is_period_at(result, 0, changes, time)

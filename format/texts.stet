@@ -2,9 +2,8 @@
 // UTF-8. Each text runs from its position to the next.
 import ./columns { Column }
 
-pub type Texts { bounds: Column, text: Str }
-  claim @bounds.size > 0
-  claim every row in 0..@bounds.size - 1 {
+pub type Texts { bounds: Column, text: Str, pub readonly size: Size } where bounds.size == size + 1
+  claim every row in 0..@size {
     start = @bounds.value(row)
     end = @bounds.value(row + 1)
     0 <= start <= end <= @text.size and @text.is_boundary(start) and @text.is_boundary(end)
@@ -13,7 +12,7 @@ pub type Texts { bounds: Column, text: Str }
 // The text in a row.
 pub spec fn Texts.value(self, row: Int) -> [u8] {
   opaque
-  if 0 <= row < @count() { @text.bytes[@bounds.value(row)..@bounds.value(row + 1)] } else { [] }
+  if 0 <= row < @size { @text.bytes[@bounds.value(row)..@bounds.value(row + 1)] } else { [] }
 }
 
 pub fn put(edit out: List<u8>, texts: [Text]) {
@@ -32,7 +31,7 @@ pub fn put(edit out: List<u8>, texts: [Text]) {
 pub fn read(bytes: [u8], edit at: Int) -> Texts? {
   from bytes
 
-  claim if result is some(texts) { 0 <= at <= bytes.size and texts.count() < bytes.size }
+  claim if result is some(texts) { 0 <= at <= bytes.size and texts.size < bytes.size }
   claim never panics
 
   bounds = try columns.read(bytes, edit at)
@@ -44,13 +43,11 @@ pub fn read(bytes: [u8], edit at: Int) -> Texts? {
   text = try (try bytes.slice(at, end)).utf8()
   for row in 1..bounds.size { _ = try text.slice(bounds.get(row - 1), bounds.get(row)) }
   at = end
-  Texts { bounds, text }
+  Texts { bounds, text, size: bounds.size - 1 }
 }
 
-pub fn Texts.count(self) -> Size { @bounds.size - 1 }
-
 pub inline fn Texts.get(self, row: Int) -> Str {
-  require 0 <= row < @count()
+  require 0 <= row < @size
 
   claim result.bytes == @value(row)
   claim never panics
@@ -64,7 +61,7 @@ pub spec fn Texts.ascends(self, start: Int, end: Int) -> Bool {
 
 // Whether each text of start..end comes after the one before it.
 pub fn Texts.is_sorted(self, start: Int, end: Int) -> Bool {
-  require 0 <= start <= end <= @count()
+  require 0 <= start <= end <= @size
 
   claim result == @ascends(start, end)
   claim never panics
@@ -78,7 +75,7 @@ pub fn Texts.is_sorted(self, start: Int, end: Int) -> Bool {
 
 // Returns the row of start..end that holds a text. Those rows have to be sorted.
 pub fn Texts.find(self, start: Int, end: Int, wanted: Str) -> Int? {
-  require 0 <= start <= end <= @count()
+  require 0 <= start <= end <= @size
 
   claim if result is some(row) { start <= row < end and @value(row) == wanted.bytes }
   claim if @ascends(start, end) and result is none {

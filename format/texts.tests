@@ -15,7 +15,7 @@ test "sorted texts read back, and can be found" (given: List<Text>, other: Text)
   bytes = packed(texts)
   var at = 0
   list = try read(bytes, edit at)
-  expect at == bytes.size - 8 and list.count() == texts.size
+  expect at == bytes.size - 8 and list.size == texts.size
   for row, text in texts {
     expect list.get(row) == text and list.find(0, texts.size, text) == row
   }

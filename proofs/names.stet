@@ -10,7 +10,7 @@ spec fn Parts.matches(self, area: Int, row: Int, name: Str) -> Bool {
 
 // A slash matches only a slash, so a name that matches a stored one splits where that does.
 proof fn splits_as_stored(parts: Parts, area: Int, row: Int, listed: Str, name: Str) {
-  require parts.are_sound_names(), 0 <= area < parts.areas.count()
+  require parts.are_sound_names(), 0 <= area < parts.areas.size
   require parts.spells(area, row, listed), listed.equals_no_case_ascii(name)
 
   claim parts.matches(area, row, name)
@@ -20,12 +20,12 @@ proof fn splits_as_stored(parts: Parts, area: Int, row: Int, listed: Str, name: 
 
 // The areas and their places are sorted, so the two binary searches can't miss a stored name.
 proof fn searches_find(parts: Parts, area: Int, row: Int, name: Str) {
-  require parts.are_sound_names(), 0 <= area < parts.areas.count(), parts.spells(area, row, name)
+  require parts.are_sound_names(), 0 <= area < parts.areas.size, parts.spells(area, row, name)
 
   spec start = parts.area_bounds.value(area)
   spec end = parts.area_bounds.value(area + 1)
 
-  claim parts.areas.find(0, parts.areas.count(), split_name(name).0) == area
+  claim parts.areas.find(0, parts.areas.size, split_name(name).0) == area
   claim parts.places.find(start, end, split_name(name).1) == row
 
   // Its parts are stored just as they're asked for.
@@ -35,13 +35,13 @@ proof fn searches_find(parts: Parts, area: Int, row: Int, name: Str) {
 
   // No other row has the same text.
   prove parts.is_sound_area(area)
-  texts.all_ascend(parts.areas, 0, parts.areas.count())
+  texts.all_ascend(parts.areas, 0, parts.areas.size)
   texts.all_ascend(parts.places, start, end)
 }
 
 // Parts that match are, together, a listed name that matches.
 proof fn joins_as_listed(parts: Parts, area: Int, row: Int, name: Str) {
-  require parts.are_sound_names(), 0 <= area < parts.areas.count(), parts.matches(area, row, name)
+  require parts.are_sound_names(), 0 <= area < parts.areas.size, parts.matches(area, row, name)
 
   claim parts.is_named_no_case(row, name)
 
@@ -53,7 +53,7 @@ proof fn finds_exactly(table: Table, row: Int, name: Str) {
 
   claim table.find(name) == row
 
-  prove every area in 0..table.parts.areas.count() {
+  prove every area in 0..table.parts.areas.size {
     if table.parts.spells(area, row, name) { table.find(name) == row }
   } by {
     searches_find(table.parts, area, row, name)
@@ -69,7 +69,7 @@ proof fn scan_finds(table: Table, name: Str) {
     none => not parts.has_name_no_case(name)
   }
 
-  prove every area in 0..parts.areas.count() {
+  prove every area in 0..parts.areas.size {
     every row: Int {
       if parts.matches(area, row, name) { parts.is_named_no_case(row, name) }
     }
@@ -77,7 +77,7 @@ proof fn scan_finds(table: Table, name: Str) {
     joins_as_listed(parts, area, row, name)
   }
 
-  prove every area in 0..parts.areas.count() {
+  prove every area in 0..parts.areas.size {
     every row: Int {
       every listed: Text {
         if parts.spells(area, row, listed) and listed.equals_no_case_ascii(name) {
