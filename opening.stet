@@ -63,6 +63,10 @@ fn read_parts(bytes: [u8]) -> Parts? {
 }
 
 // All that the queries take for granted.
+//
+// This and the other specs that a `proved require` leads to call none of the package's ordinary
+// functions, nor `Value.of` or `Int.min_value`. An importer's proofs would have to assume that such
+// a call returns, and then couldn't meet `must not panic`. test/device.sh fails if one slips in.
 spec fn Parts.are_sound(self) -> Bool {
   @are_sound_names() and @are_sound_offsets() and @are_sound_histories()
 }
@@ -164,10 +168,11 @@ spec fn Parts.are_sound_rows(self) -> Bool {
 spec fn Parts.is_sound_history(self, row: Int) -> Bool {
   opaque
   (first, end) = (@history_bounds.value(row), @history_bounds.value(row + 1))
-  allowed = @allowed(
-    @offset_seconds.value(@lowest_offsets.value(row)),
-    @offset_seconds.value(@highest_offsets.value(row)),
-  )
+  allowed = Allowed {
+    seconds: @offset_seconds,
+    lowest: @offset_seconds.value(@lowest_offsets.value(row)),
+    highest: @offset_seconds.value(@highest_offsets.value(row)),
+  }
 
   @stretches.are_sound(first, end)
     and allowed.includes(@initial_offsets.value(row))

@@ -15,6 +15,8 @@ const max_width = 56
 pub type Value = Int where -(1 << 55) <= it < 1 << 55
 type Width = Int where 0 <= it <= max_width
 
+pub spec fn is_value(number: Int) -> Bool { -(1 << 55) <= number < 1 << 55 }
+
 // The bytes go on past the column's end, so that its last number can be loaded like any other.
 pub type Column { bytes: [u8], pub readonly size: Size, smallest: Value, width: Width, mask: u64 }
   where mask < 1 << max_width

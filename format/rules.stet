@@ -42,12 +42,12 @@ spec fn Rules.change(self, run: Run, start: Value, index: Int) -> Entry {
 spec fn year_of(run: Run, start: Value, index: Int) -> Int {
   require run.per_year > 0
 
-  yearly.year_near(start) + index / run.per_year
+  yearly.near_year(start) + index / run.per_year
 }
 
 spec fn Rules.clause_time(self, row: Int, year: Int) -> Int {
   opaque
-  if Year.of(year) is some(known) { Yearly.from_code(@times.value(row)).in_year(known) } else { 0 }
+  if -(1 << 31) <= year <= 1 << 31 { yearly.coded_time(@times.value(row), year) } else { 0 }
 }
 
 // Whether a run's clauses are in the table, and its years in the calendar.

@@ -5,7 +5,7 @@
 part proofs/stretches
 
 import leb128
-import ./columns { Column, Value }
+import ./columns { Column, Value, is_value }
 import ./listing { Entry, count_until, is_ordered, is_period_at }
 import ./offsets { Allowed }
 import ./period { Period, forever }
@@ -61,19 +61,28 @@ pub spec fn Stretches.changes(self, first: Int, end: Int) -> [Entry] {
 
 spec fn Stretches.row_changes(self, row: Int) -> [Entry] {
   opaque
-  start = Value.of(@starts.value(row)) else return []
+  start = @starts.value(row)
+  if not is_value(start) { return [] }
   match @body_of(row) {
     :listed(list) => @listed_changes(row, list)
     :run(run) => @rules.changes(run, start)
   }
 }
 
+// A row's body, as the format defines it.
 spec fn Stretches.body_of(self, row: Int) -> Body {
   opaque
 
   claim if result is :listed(list) { 0 <= list.size <= max_body_size }
 
-  decode_body(@bodies.value(row), @extras.value(row), @starts.value(row))
+  (code, extra, start) = (@bodies.value(row), @extras.value(row), @starts.value(row))
+  (place, size) = (code.floor_div(64), code.floor_mod(32))
+  if code.floor_mod(64) < 32 {
+    return :listed(Listed { position: place, size, previous_offset: extra })
+  }
+
+  years = if extra < 0 and is_value(start) { end_year - yearly.near_year(start) } else { 0 }
+  :run(Run { row: place, per_year: size, count: extra + size * years })
 }
 
 spec fn Stretches.listed_changes(self, row: Int, list: Listed) -> [Entry] {
@@ -107,7 +116,8 @@ pub spec fn Stretches.are_sound(self, first: Int, end: Int) -> Bool {
 spec fn Stretches.is_sound_row(self, row: Int) -> Bool {
   opaque
   changes = @row_changes(row)
-  start = Value.of(@starts.value(row)) else return false
+  start = @starts.value(row)
+  if not is_value(start) { return false }
   can_read = match @body_of(row) {
     :listed(list) => @can_step_through(row, list)
     :run(run) => @rules.is_sound(run, start)
@@ -131,7 +141,7 @@ spec fn Stretches.can_step_through(self, row: Int, list: Listed) -> Bool {
 // Whether a timeline is of sound stretches, and has their last change.
 pub spec fn Stretches.has_timeline(self, timeline: Timeline) -> Bool {
   last = @changes(timeline.first, timeline.end).last()
-    else Entry { at: Int.min_value(), offset: timeline.initial }
+    else Entry { at: -(1 << 63), offset: timeline.initial }
 
   @are_sound(timeline.first, timeline.end)
     and last.at < 1 << 55

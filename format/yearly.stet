@@ -99,6 +99,31 @@ pub inline fn Yearly.from_code(code: Int) -> Yearly {
   }
 }
 
+// The specs of a sound table can't call `year_near` or `in_year` (see `Parts.are_sound`), so these
+// two define the same numbers for them.
+pub spec fn near_year(time: Int) -> Year {
+  require -(1 << 55) <= time <= 1 << 55
+
+  claim result == year_near(time)
+
+  (time + 719_468 * day_seconds).floor_div(mean_year)
+}
+
+pub spec fn coded_time(code: Int, year: Year) -> Int {
+  opaque
+
+  require -(1 << 63) <= code < 1 << 63
+
+  claim result == Yearly.from_code(code).in_year(year)
+
+  anchor = year + ((code >> 31) & 7) - 4
+  leap_days = anchor.floor_div(4) - anchor.floor_div(100) + anchor.floor_div(400)
+  day = 365 * anchor + leap_days - 719_468 + ((code >> 20) & 2047) - 1024
+  weekday = (code >> 17) & 7
+  wait = if weekday == any_weekday { 0 } else { (weekday - day - 4).floor_mod(7) }
+  (day + wait) * day_seconds + (code & ((1 << 17) - 1))
+}
+
 pub proof fn code_reads_back(yearly: Yearly) { claim Yearly.from_code(yearly.code()) == yearly }
 
 // One date and the length of every year fix all the others.
