@@ -316,8 +316,8 @@ inline fn Parts.allowed(self, lowest: Int, highest: Int) -> Allowed {
   Allowed { seconds: @offset_seconds, lowest, highest }
 }
 
-// A zone that has exactly some history answers as that plain list does.
-pub proof fn answers_as_listed(zone: Zone, initial: Offset, changes: [Change], time: Time) {
+// A zone that has exactly some history answers as that plain list does, at any time at all.
+pub proof fn answers_as_listed(zone: Zone, initial: Offset, changes: [Change], time: Int) {
   require zone.is_exactly(initial, changes)
 
   claim zone.offset_at(time)

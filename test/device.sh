@@ -51,10 +51,11 @@ fn main() -> u8 {
   bytes = io.read_stdin()
   table = Table.open(bytes)
   zone = table.zone("{name}") else return 2
-  time = Time.of(number.to_int() else return 2) else return 2
+  any_time = number.to_int() else return 2
+  Console.print(zone.offset_at(any_time).abbreviation)
+  if zone.next_change(any_time) is some(change) { Console.print("{change.at}") }
+  time = Time.of(any_time) else return 2
   Console.print("{zone.to_local(time)} {zone.to_universal(time)}")
-  Console.print(zone.offset_at(time).abbreviation)
-  if zone.next_change(time) is some(change) { Console.print("{change.at}") }
   zone.each_instant(time, instant => Console.print("{instant}"))
   0
 }

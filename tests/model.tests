@@ -54,6 +54,11 @@ pub fn expect_agreement(zones: [Plain]) {
 
 // Asks about the times around and between the changes.
 pub fn expect_agreement_with(zone: Zone, plain: Plain) {
+  for time in [Int.min_value(), -(1 << 62) - 1, (1 << 62) + 1, Int.max_value()] {
+    expect zone.offset_at(time) == plain.offset_at(time)
+    expect zone.next_change(time) == plain.next_change(time)
+  }
+
   for time in [-(1 << 62), 0, 1 << 62] {
     expect_agreement_at(zone, plain, time)
     expect_agreement_on_local(zone, plain, time)
