@@ -24,6 +24,10 @@
     open, and a device with older code refuses any table that it would misread.
 11. I can write any real zone's name in any mix of capitals, and get that zone.
 12. A name that differs from every zone's in more than its ASCII capitals finds nothing.
+13. A program that's marked `must not panic` can open a table, find a zone and query it, and still
+    be released.
+14. I can ask for the next change, or the offset in force, at any time at all, and get the right
+    answer.
 
 ## Other rules
 - A history is never extended by guesswork. With no future, its last offset stays for good.

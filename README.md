@@ -50,7 +50,10 @@ That prints `at 1824942600, and again at 1824946200`. A universal time is a coun
 | `zone.next_change(after)` | Returns the first later change, or none |
 
 **A zone with no future keeps its last offset for good.** Changes can be within 2^55 seconds of 1970,
-which is a billion years. A query's time has to be within 2^62, or it panics.
+which is a billion years. `offset_at` and `next_change` take any integer, so
+`next_change(Int.min_value())` is a zone's first change. `to_local`, `to_universal` and
+`each_instant` take a `Time`, which is within 2^62, and panic beyond that, since their answers might
+not fit.
 
 demo/ packs the real zones and asks about Paris: `stet build demo/main.stet -o tmp/demo && tmp/demo`.
 
@@ -128,9 +131,9 @@ A table from someone you don't trust can cost far more than a real one of its si
 - **You get back the history that you put in, or no table.** `add` accepts exactly the zones whose
   name is new and whose changes are in order and in range, and disturbs no other. If `build`
   returns, its table opens, `names` lists each name that was added and no other, and `zone` finds
-  each by that spelling. At every time, `offset_at`, `to_local` and `next_change` then answer as
-  your list does. This rests on a check that `build` makes on every call. That the check never fails
-  is only tested.
+  each by that spelling. At every time that they take, `offset_at`, `to_local` and `next_change`
+  then answer as your list does. This rests on a check that `build` makes on every call. That the
+  check never fails is only tested.
 - **A zone is found in any capitals, in any table that opens.** `zone` finds one exactly when a
   listed name differs from yours in nothing but ASCII capitals, and it's the zone of such a name. So
   a name finds its own zone in any capitals, unless the table has another that differs only in
@@ -148,9 +151,9 @@ A table from someone you don't trust can cost far more than a real one of its si
   the change that first took the clocks past it. For three or more, it gives the first, the last and
   the count. `each_instant` visits each one once, earliest first.
 - **No bytes can make it panic.** `open` ends without a panic on any input, and refuses a wrong
-  signature or checksum. On a table that opened, even a forged one, `zone`, `names` and every query
-  about a time within 2^62 also end without a panic. No limit on how long they take is proved, and
-  `names` can run out of memory (see Speed).
+  signature or checksum. On a table that opened, even a forged one, `zone`, `names` and the queries
+  also end without a panic: `offset_at` and `next_change` at any integer, and the conversions within
+  2^62. No limit on how long they take is proved, and `names` can run out of memory (see Speed).
 - **Nothing is unpacked.** Opening a table, finding a zone and the queries never allocate.
 - A column of numbers and a step read back as they were written, and the steps that a zone shares
   are, byte for byte, the ones that it would have stored.

@@ -19,7 +19,7 @@ import ./future as futures { Future }
 import ./packing/history { History, Mark }
 import ./packing/packer { Packer }
 
-// A time to ask about. The range leaves room to add any offset.
+// A time to convert. The range leaves room to add any offset.
 pub type Time = Int where -(1 << 62) <= it <= 1 << 62
 
 // How a zone's clocks are set. They show universal time plus `seconds`.
@@ -197,7 +197,7 @@ pub fn Table.names(self) -> List<Text> {
 }
 
 // Returns the offset that's in force at a universal time.
-pub fn Zone.offset_at(self, universal: Time) -> Offset {
+pub fn Zone.offset_at(self, universal: Int) -> Offset {
   claim @parts.has_offset(@number_at(universal), result)
   claim never allocates
   claim never panics
@@ -249,7 +249,7 @@ pub fn Zone.to_universal(self, local: Time) -> Instants {
 pub fn Zone.each_instant(self, local: Time, visit: fn(Int)) { _ = @find_instants(local, visit) }
 
 // Returns the first change that's later than a universal time, or none if there are no more.
-pub fn Zone.next_change(self, after: Time) -> Change? {
+pub fn Zone.next_change(self, after: Int) -> Change? {
   claim match @changes().get(listing.count_until(@changes(), after)) {
     some(next) => result is some(change)
       and change.at == next.at
