@@ -1,0 +1,52 @@
+// Evenly spaced changes build in about the same time, whatever the spacing.
+import packedzones { Builder, Change, Offset, Table }
+
+const a = Offset { seconds: 0, abbreviation: "A" }
+const b = Offset { seconds: 3600, is_dst: true, abbreviation: "B" }
+
+// A million changes this far apart take the time that README.md gives.
+const usual_spacing = 1_123_200
+
+fn main() {
+  usual = spaced(1_000_000, usual_spacing, [b, a])
+  for (spacing, size) in [(1_144_800, 160_317), (1_054_080, 156_472), (1_317_600, 160_317)] {
+    changes = spaced(1_000_000, spacing, [b, a])
+    bytes = packed(changes)
+    if bytes.size != size { panic("a spacing of {spacing} takes {bytes.size} bytes") }
+    table = Table.open(bytes)
+    zone = table.zone("X") else panic("the zone is missing")
+    if zone.next_change(500_000 * spacing) != Change { at: 500_001 * spacing, offset: a } {
+      panic("a spacing of {spacing} gives the wrong change")
+    }
+
+    if not is_as_quick(changes, usual) { panic("a spacing of {spacing} is slow to build") }
+  }
+}
+
+fn spaced(count: Int, spacing: Int, offsets: [Offset]) -> List<Change> {
+  List.filled_by(count, i => Change { at: i * spacing, offset: offsets[i % offsets.size] })
+}
+
+fn packed(changes: [Change]) -> List<u8> {
+  var builder = Builder.new()
+  builder.add("X", a, changes)
+  builder.build()
+}
+
+// It takes the best of several tries, so that a busy machine doesn't fail the test.
+fn is_as_quick(changes: [Change], usual: [Change]) -> Bool {
+  var best = 1h, usual_best = 1h
+  for _ in 0..10 {
+    usual_best = min(usual_best, time_to_build(usual))
+    best = min(best, time_to_build(changes))
+    if best < usual_best * 2 { return true }
+  }
+
+  false
+}
+
+fn time_to_build(changes: [Change]) -> Duration {
+  started = Clock.monotonic()
+  _ = packed(changes)
+  Clock.monotonic() - started
+}
