@@ -1,3 +1,4 @@
+import random
 import time
 import ../tests/calendar { midnight }
 
@@ -49,4 +50,40 @@ test "a rule can have a change in every month" {
 
   run = try find(marks)
   expect run.count == marks.size and run.rule.size == 12
+}
+
+// Twelve years of a change that follows a rule, or that only comes about a year after the last.
+fn any_yearly_times(edit rng: random.Rng, first: Int) -> List<Int> {
+  year = yearly.year_near(first)
+  if rng.chance(0.5) {
+    time = rng.choice(times_through(first, year)) else panic("a change fits some yearly time")
+    return List.filled_by(12, years => time.in_year(year + years))
+  }
+
+  var times: List<Int> = [first], days = 0
+  for years in 1..12 {
+    if years == 1 or rng.chance(0.3) { days = [364, 365, 366, 371][rng.below(4)] }
+    times.push(times[years - 1] + days * day_seconds)
+  }
+
+  times
+}
+
+// A proposal that comes to nothing wastes time, and one that isn't made would change the bytes.
+test "a rule is proposed just where it will reproduce enough marks" (seed: u64) {
+  var rng = random.new(seed)
+  for _ in 0..20 {
+    per_year = rng.between(1, 3)
+    start = midnight(rng.between(1885, 1910), [2, 2, 7, 12][rng.below(4)], :on(rng.between(20, 28)))
+    slots = List.filled_by(per_year, slot => any_yearly_times(edit rng, start + slot * 1_000_000))
+    marks = List.filled_by(12 * per_year, index => Mark {
+      at: slots[index % per_year][index / per_year],
+      offset: Int(rng.chance(0.01)),
+    })
+
+    reproduced = count_reproduced(propose(marks, per_year), marks)
+    for count in per_year + 1..=marks.size + 1 {
+      expect repeats_yearly(marks, per_year, count) == (count <= reproduced)
+    }
+  }
 }

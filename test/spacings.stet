@@ -8,6 +8,11 @@ const b = Offset { seconds: 3600, is_dst: true, abbreviation: "B" }
 const usual_spacing = 1_123_200
 
 fn main() {
+  try_a_million()
+  try_every_part_of_a_year()
+}
+
+fn try_a_million() {
   usual = spaced(1_000_000, usual_spacing, [b, a])
   for (spacing, size) in [(1_144_800, 160_317), (1_054_080, 156_472), (1_317_600, 160_317)] {
     changes = spaced(1_000_000, spacing, [b, a])
@@ -20,6 +25,20 @@ fn main() {
     }
 
     if not is_as_quick(changes, usual) { panic("a spacing of {spacing} is slow to build") }
+  }
+}
+
+// These are the spacings at which changes can look like a rule's, and a few at which they can't.
+fn try_every_part_of_a_year() {
+  count = 20_000
+  usual = spaced(count, usual_spacing, [b, a])
+  for days in 363..=372 {
+    for per_year in 1..=32 {
+      spacing = days * 86_400 / per_year
+      for changes in [spaced(count, spacing, [b]), spaced(count, spacing, [b, a])] {
+        if not is_as_quick(changes, usual) { panic("a spacing of {spacing} is slow to build") }
+      }
+    }
   }
 }
 
