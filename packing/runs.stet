@@ -58,8 +58,9 @@ fn count_reproduced(rule: [Clause], marks: [Mark]) -> Size {
   marks.size
 }
 
-// A quick test that keeps the search from the many places where no rule could fit. A date comes
-// back after 365 or 366 days, and a weekday near it after 52 or 53 weeks.
+// Whether a rule fits the first `count` marks. It's much quicker than proposing one, and keeps the
+// search from the many places where none does. A date comes back after 365 or 366 days, and a
+// weekday near it after 52 or 53 weeks.
 fn repeats_yearly(marks: [Mark], per_year: Int, count: Int) -> Bool {
   if count > marks.size { return false }
   for index in per_year..count {
@@ -69,8 +70,36 @@ fn repeats_yearly(marks: [Mark], per_year: Int, count: Int) -> Bool {
     if not is_a_year or mark.offset != earlier.offset { return false }
   }
 
+  for slot in 0..per_year {
+    own_year = yearly.year_near(marks[slot].at)
+    if not anchors(own_year).any(anchor => keeps_its_day(marks[slot..count], per_year, anchor)) {
+      return false
+    }
+  }
+
   true
 }
+
+// Whether the first mark and its repeats are on one date, or on one weekday within a week, if their
+// days are counted from the March of the year `anchor` and of each year after it. Gaps that are
+// each about a year needn't add up to that, as when they're all 53 weeks.
+fn keeps_its_day(marks: [Mark], per_year: Int, anchor: Int) -> Bool {
+  first_day = marks[0].at.floor_div(day_seconds)
+  var earliest = Int.max_value(), latest = Int.min_value(), is_one_weekday = true, year = anchor
+  for index in 0..marks.size by per_year {
+    day_number = marks[index].at.floor_div(day_seconds)
+    day = day_number - yearly.march_first(year)
+    (earliest, latest) = (min(earliest, day), max(latest, day))
+    is_one_weekday = is_one_weekday and (day_number - first_day) % 7 == 0
+    year += 1
+  }
+
+  latest == earliest or (is_one_weekday and latest - earliest < 7)
+}
+
+// A yearly time can count its days from the March of its own year or of one beside it, which differ
+// in how a leap day moves it.
+fn anchors(own_year: Year) -> [Int; 3] { [own_year, own_year + 1, own_year - 1] }
 
 // Starts each clause with every yearly time that fits the first year, and drops those that miss a
 // later one, until some clause would have none left.
@@ -87,14 +116,12 @@ fn propose(marks: [Mark], per_year: Int) -> List<Clause> {
   List.filled_by(per_year, slot => Clause { time: choices[slot][0], offset: marks[slot].offset })
 }
 
-// Returns each yearly time that comes at `at` in the given year. It can count its days from the
-// March of its own year or of one beside it, which differ in how a leap day moves it.
+// Returns each yearly time that comes at `at` in the given year.
 fn times_through(at: Int, year: Year) -> List<Yearly> {
   day_number = at.floor_div(day_seconds)
   second = at.floor_mod(day_seconds)
-  own_year = yearly.year_near(at)
   var times = List<Yearly>()
-  for anchor in [own_year, own_year + 1, own_year - 1] {
+  for anchor in anchors(yearly.year_near(at)) {
     day = day_number - yearly.march_first(anchor)
     fixed = Yearly { years_on: anchor - year, day, weekday: any_weekday, second }
     times.push(fixed)
