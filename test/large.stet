@@ -17,6 +17,7 @@ fn main() {
   try_history("one rule", spaced(1_000_000, half_year), 200)
   try_many_zones()
   try_one_large_area()
+  try_a_huge_name()
   try_similar_zones(edit rng)
   try_long_history_with_future()
   try_many_futures()
@@ -95,6 +96,20 @@ fn try_one_large_area() {
 
   Console.print("100 lookups in other capitals among {count} zones: {Clock.monotonic() - started}")
   check(table.zone("area/{"z".repeat(1_000_000)}") is none, "a very long name found a zone")
+}
+
+fn try_a_huge_name() {
+  name = "x".repeat(4_000_000)
+  var builder = Builder.new()
+  builder.add("UTC", start, [])
+  builder.add(name, Offset { seconds: 3600 }, [])
+  bytes = builder.build()
+  table = Table.open(bytes)
+  for spelling in [name, name.upper_ascii()] {
+    check(table.zone(spelling).map(zone => zone.to_local(0)) == 3600, "a huge name wasn't found")
+  }
+
+  check(table.zone(name + "x") is none and table.zone(name[1..]) is none, "a near miss was found")
 }
 
 // With only two gaps, every search of the shared steps has the most candidates that it will try.

@@ -14,6 +14,11 @@ fn main() {
     slowest = max(slowest, time_lookup(table, "{name[..name.size - 1]}?", is_found: false))
   }
 
+  huge = "x".repeat(16_000_000)
+  for name in [huge[..4_000_000], huge, "Europe/{huge}"] {
+    slowest = max(slowest, time_lookup(table, name, is_found: false))
+  }
+
   Console.print("the slowest lookup: {slowest}")
   if slowest >= 100us { panic("a lookup is too slow") }
 }
