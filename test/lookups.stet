@@ -1,5 +1,5 @@
-// Among the real zones, no lookup takes 0.1 ms, whatever its capitals and whether or not it finds
-// one.
+// Among the real zones, no lookup takes 0.1 ms, whatever its capitals or its length, and whether or
+// not it finds one.
 import packedzones { Table }
 import tzdata
 import ../demo/world
@@ -17,6 +17,16 @@ fn main() {
   huge = "x".repeat(16_000_000)
   for name in [huge[..4_000_000], huge, "Europe/{huge}"] {
     slowest = max(slowest, time_lookup(table, name, is_found: false))
+  }
+
+  // These are names of every scale, with and without slashes, that start or end as real ones do.
+  for bits in 3..=24 {
+    for filler in ["x", "X", "/", "x/", "é", "Europe/Paris"] {
+      long = filler.repeat(2 + (1 << bits) / filler.size)
+      for name in [long, "America/{long}", "america/new_york{long}", "{long}/Paris"] {
+        slowest = max(slowest, time_lookup(table, name, is_found: false))
+      }
+    }
   }
 
   Console.print("the slowest lookup: {slowest}")
