@@ -132,6 +132,8 @@ pub fn Table.zone(self, name: Str) -> Zone? {
   claim never panics
   claim terminates
 
+  // Splitting a name reads all of it, so one that's too long to be here is turned away first.
+  if name.size > @parts.areas.total_bytes() + @parts.places.total_bytes() { return none }
   row = try (@find(name) else @find_no_case(name))
   @parts.history(@parts.zone_histories.get(row))
 }

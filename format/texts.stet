@@ -46,6 +46,13 @@ pub fn read(bytes: [u8], edit at: Int) -> Texts? {
   Texts { bounds, text, size: bounds.size - 1 }
 }
 
+// Returns the size of all the texts together.
+pub fn Texts.total_bytes(self) -> Size {
+  claim every row: Int { @value(row).size <= result }
+
+  @text.size
+}
+
 pub inline fn Texts.get(self, row: Int) -> Str {
   require 0 <= row < @size
 
