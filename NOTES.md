@@ -1,11 +1,7 @@
 # Notes
 
 ## Open questions
-- What should a lookup find when a table has names that differ only in capitals, such as `Lab` and
-  `LAB`? `add` has always accepted them, and has to by rule 10. By rule 1, each one's own spelling
-  still finds its own zone, so there capitals do make a difference. Any other spelling, such as
-  `lab`, finds the one that `names` lists first. It could find nothing instead. No two real zones
-  are named like this.
+None.
 
 ## Rules that must always hold
 1. I get back exactly the history that I put in. No change is lost, added or moved by a second,
@@ -28,6 +24,8 @@
     be released.
 14. I can ask for the next change, or the offset in force, at any time at all, and get the right
     answer.
+15. Where names differ only in capitals, each one's own spelling finds its own zone, and any other
+    spelling finds the first that's listed.
 
 ## Other rules
 - A history is never extended by guesswork. With no future, its last offset stays for good.
@@ -45,7 +43,7 @@
 - In a lookup, `A` to `Z` match `a` to `z`, even in a table that's already built. Every other
   character matches only itself, and nothing is trimmed.
 - A lookup by a zone's own spelling is a binary search. Among the real zones, any other takes under
-  0.1 ms, whether or not it finds one.
+  0.1 ms, however long the name is and whether or not it finds one.
 - An offset can be any `i32` of seconds.
 - A rule makes from 1 to 31 changes a year, each on a fixed date or on a weekday within a fixed
   week. Other patterns, and runs that are too short to save room, are stored as differences.

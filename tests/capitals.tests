@@ -104,6 +104,13 @@ test "names that differ only in capitals keep their own zones, and others find t
   expect hours(table, "Utc") == 5 and hours(table, "LAB/x") == 3 and hours(table, "lab/X") == 3
 }
 
+test "two names that differ only in capitals" {
+  bytes = packed(["Lab", "LAB"])
+  table = Table.open(bytes)
+  expect hours(table, "Lab") == 1
+  expect hours(table, each("LAB", "lab", "lAb")) == 2
+}
+
 // There are so few that names often match. "_" sorts between the capitals and the small letters.
 const letters = ["a", "A", "/", "_"]
 
