@@ -57,6 +57,30 @@ not fit.
 
 demo/ packs the real zones and asks about Paris: `stet build demo/main.stet -o tmp/demo && tmp/demo`.
 
+## In a program that mustn't crash
+A program that's marked `must not panic` can call `Table.open`, `table.zone` and all five queries:
+`offset_at`, `next_change`, `to_local`, `to_universal` and `each_instant`. Its release proves that
+they can't panic, whatever the bytes and the name, which can take about a minute the first time.
+
+```stet
+must not panic
+
+import io
+import local/packedzones { Table, Time }
+
+fn main() -> u8 {
+  bytes = io.read_stdin()
+  table = Table.open(bytes)  // This fails if the table is damaged.
+  paris = table.zone("Europe/Paris") else return 2
+  now = Time.of(Clock.now().seconds()) else return 3
+  Console.print("{paris.to_local(now)} {paris.offset_at(now).abbreviation}")
+  0
+}
+```
+The time for a conversion has to be known to be within its limit, as a fixed one is, or one that has
+passed `Time.of`. Build the table in another program, since `build` can panic. `names` isn't
+promised to be usable under the mark.
+
 ## Names
 `table.zone("europe/paris")` finds `Europe/Paris`, even in a table that's already built. `A` to `Z`
 match `a` to `z`, and every other character matches only itself, so `É` isn't `é`. Nothing is
@@ -113,13 +137,14 @@ With the zones' futures these are the same, and any later year is as fast as thi
 add 5 bytes to a table that lists changes up to 2038, and 2.7% to one of the slim files.
 
 Finding a zone by its own spelling takes 130 ns. Other capitals take about twice as long, and a name
-that isn't there about 1 µs, plus 0.05 ms for each megabyte of it. Those two scan the areas, and
-then the names in the area, so among 100,000 zones in one area they can take about 0.7 ms.
+that isn't there about 1 µs, however long it is. Those two scan the areas, and then the names in the
+area, so among 100,000 zones in one area they can take about 0.7 ms. A name isn't read at all if
+it's longer than all of the table's together. A shorter one adds 0.05 ms for each megabyte.
 
-Opening either table takes 0.09 ms. A million changes build in half a second. `to_universal` makes
-one more lookup for each change that's within the zone's range of offsets of the time, so it's
-slower if an invented zone has huge offsets and frequent changes. With a million changes in that
-range, one call takes 0.2 s.
+Opening either table takes 0.09 ms. A million changes build in half a second, and if they're evenly
+spaced, that's so whatever the spacing. `to_universal` makes one more lookup for each change that's
+within the zone's range of offsets of the time, so it's slower if an invented zone has huge offsets
+and frequent changes. With a million changes in that range, one call takes 0.2 s.
 
 A table from someone you don't trust can cost far more than a real one of its size:
 - `open` checks up to 400 years of each run that has two changes within 18 days, so a table of
@@ -184,10 +209,13 @@ proves some of its claims again, which can take half a minute the first time.
   range of times.
 - That `names` is sorted, and has no name twice.
 - That where several names match and none exactly, `zone` finds the first that's listed. That no two
-  real zones' names differ only in capitals, and that looking among them takes under 0.1 ms.
+  real zones' names differ only in capitals, and that looking among them takes under 0.1 ms, for
+  names of up to 16 MB.
+- That a program marked `must not panic` releases. test/device.sh releases two that make all of those
+  calls, one of them with any bytes, name and time.
 - That the bytes are as FORMAT.md says, and that `open` refuses those that aren't, such as a table
   with spare bytes at its end, or with a count so large that checking it would take years. FORMAT.md
   names the harmless differences that it lets through.
 - That the checksum notices a table that's cut short or has a flipped bit. A table that's altered
   and given a good checksum may open, and then gives some other history.
-- That rules are found and history is shared, and the table's size.
+- That rules are found and history is shared, the table's size, and how long it takes to build.
