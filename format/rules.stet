@@ -42,7 +42,7 @@ spec fn Rules.change(self, run: Run, start: Value, index: Int) -> Entry {
 spec fn year_of(run: Run, start: Value, index: Int) -> Int {
   require run.per_year > 0
 
-  yearly.near_year(start) + index / run.per_year
+  yearly.starting_year(start) + index / run.per_year
 }
 
 spec fn Rules.clause_time(self, row: Int, year: Int) -> Int {

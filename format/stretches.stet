@@ -81,7 +81,7 @@ spec fn Stretches.body_of(self, row: Int) -> Body {
     return :listed(Listed { position: place, size, previous_offset: extra })
   }
 
-  years = if extra < 0 and is_value(start) { end_year - yearly.near_year(start) } else { 0 }
+  years = if extra < 0 and is_value(start) { end_year - yearly.starting_year(start) } else { 0 }
   :run(Run { row: place, per_year: size, count: extra + size * years })
 }
 

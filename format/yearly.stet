@@ -101,7 +101,7 @@ pub inline fn Yearly.from_code(code: Int) -> Yearly {
 
 // The specs of a sound table can't call `year_near` or `in_year` (see `Parts.are_sound`), so these
 // two define the same numbers for them.
-pub spec fn near_year(time: Int) -> Year {
+pub spec fn starting_year(time: Int) -> Year {
   require -(1 << 55) <= time <= 1 << 55
 
   claim result == year_near(time)
