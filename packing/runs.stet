@@ -91,10 +91,11 @@ fn keeps_its_day(marks: [Mark], per_year: Int, anchor: Int) -> Bool {
     day = day_number - yearly.march_first(year)
     (earliest, latest) = (min(earliest, day), max(latest, day))
     is_one_weekday = is_one_weekday and (day_number - first_day) % 7 == 0
+    if latest - earliest > if is_one_weekday { 6 } else { 0 } { return false }
     year += 1
   }
 
-  latest == earliest or (is_one_weekday and latest - earliest < 7)
+  true
 }
 
 // A yearly time can count its days from the March of its own year or of one beside it, which differ
