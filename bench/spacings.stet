@@ -24,7 +24,7 @@ fn try_a_million() {
       panic("a spacing of {spacing} gives the wrong change")
     }
 
-    if not is_as_quick(changes, usual) { panic("a spacing of {spacing} is slow to build") }
+    check_time(changes, usual)
   }
 }
 
@@ -35,9 +35,8 @@ fn try_every_part_of_a_year() {
   for days in 363..=372 {
     for per_year in 1..=32 {
       spacing = days * 86_400 / per_year
-      for changes in [spaced(count, spacing, [b]), spaced(count, spacing, [b, a])] {
-        if not is_as_quick(changes, usual) { panic("a spacing of {spacing} is slow to build") }
-      }
+      check_time(spaced(count, spacing, [b]), usual)
+      check_time(spaced(count, spacing, [b, a]), usual)
     }
   }
 }
@@ -53,15 +52,16 @@ fn packed(changes: [Change]) -> List<u8> {
 }
 
 // It takes the best of several tries, so that a busy machine doesn't fail the test.
-fn is_as_quick(changes: [Change], usual: [Change]) -> Bool {
+fn check_time(changes: [Change], usual: [Change]) {
   var best = 1h, usual_best = 1h
   for _ in 0..10 {
     usual_best = min(usual_best, time_to_build(usual))
     best = min(best, time_to_build(changes))
-    if best < usual_best * 2 { return true }
+    if best < usual_best * 2 { return }
   }
 
-  false
+  Console.print("a spacing of {changes[1].at} took {best}, and the usual one {usual_best}")
+  panic("evenly spaced changes are slow to build")
 }
 
 fn time_to_build(changes: [Change]) -> Duration {
