@@ -1,10 +1,9 @@
-const winter = Offset { seconds: 3600, abbreviation: "CET" }
-const summer = Offset { seconds: 7200, is_dst: true, abbreviation: "CEST" }
+import ./tests/helpers { cest, cet, european, fall, spring }
 
 test "daylight time that ends as the next year's starts is for good" {
   dates = each("0/0,J365/25", "J1/-24,J365/1", "J2/0,J365/49", "M1.1.0/-2,M12.5.0/167")
   text = "CET-1CEST,{dates}"
-  expect read(text) is :fixed(offset) and offset == summer
+  expect read(text) is :fixed(offset) and offset == cest
 }
 
 test "changes that cross or share a second in any year aren't alternating" {
@@ -26,9 +25,9 @@ test "changes that are a second apart alternate" {
 }
 
 test "a future agrees with a last change that's anywhere in the right season" {
-  future = read("CET-1CEST,M3.5.0,M10.5.0/3")
-  (start, end) = (1_806_195_600, 1_824_944_400)
+  future = read(european)
+  (start, end) = (spring.at, fall.at)
   at = each(start, end) + each(-1, 0, 1)
-  expect future.agrees_with(winter, [Change { at, offset: summer }]) == (start <= at < end)
-  expect future.agrees_with(winter, [Change { at, offset: winter }]) != (start <= at < end)
+  expect future.agrees_with(cet, [Change { at, offset: cest }]) == (start <= at < end)
+  expect future.agrees_with(cet, [Change { at, offset: cet }]) != (start <= at < end)
 }

@@ -1,25 +1,18 @@
-const winter = Offset { seconds: 3600, abbreviation: "CET" }
-const summer = Offset { seconds: 7200, is_dst: true, abbreviation: "CEST" }
-
-fn packed(initial: Offset, changes: [Change]) -> List<u8> {
-  var builder = Builder.new()
-  builder.add("Test/Zone", initial, changes)
-  builder.build()
-}
+import ./tests/helpers { cest, cet, european, packed }
 
 test "a change takes effect at its own second" {
-  changes = [Change { at: 100, offset: summer }, Change { at: 9000, offset: winter }]
-  bytes = packed(winter, changes)
+  changes = [Change { at: 100, offset: cest }, Change { at: 9000, offset: cet }]
+  bytes = packed(cet, changes)
   table = Table.open(bytes)
   zone = try table.zone("Test/Zone")
-  expect zone.offset_at(99) == winter and zone.offset_at(100) == summer
+  expect zone.offset_at(99) == cet and zone.offset_at(100) == cest
   expect zone.to_local(8999) == 16_199 and zone.to_local(9000) == 12_600
   expect zone.next_change(99) == changes[0] and zone.next_change(100) == changes[1]
   expect zone.next_change(9000) is none
 }
 
 test "local times that were skipped or repeated" {
-  bytes = packed(winter, [Change { at: 0, offset: summer }, Change { at: 50_000, offset: winter }])
+  bytes = packed(cet, [Change { at: 0, offset: cest }, Change { at: 50_000, offset: cet }])
   table = Table.open(bytes)
   zone = try table.zone("Test/Zone")
   expect zone.to_universal(3599) == :once(-1)
@@ -32,7 +25,7 @@ test "local times that were skipped or repeated" {
 }
 
 test "a time that's jumped over and then shown after all isn't skipped" {
-  bytes = packed(winter, [Change { at: 0, offset: summer }, Change { at: 10, offset: winter }])
+  bytes = packed(cet, [Change { at: 0, offset: cest }, Change { at: 10, offset: cet }])
   table = Table.open(bytes)
   zone = try table.zone("Test/Zone")
   expect zone.to_universal(3609) == :skipped(0) and zone.to_universal(3610) == :once(10)
@@ -88,20 +81,20 @@ test "a table can be empty" {
 
 test "a zone that's refused leaves no trace" {
   var builder = Builder.new()
-  builder.add("A", winter, [])
+  builder.add("A", cet, [])
   before = builder.build()
-  expect builder.add("A", summer, []) fails :duplicate_name
-  expect builder.add("B", summer, changes_at([1, 2, 2])) fails :out_of_order(2)
-  expect builder.add("B", summer, changes_at([2, 1])) fails :out_of_order(1)
-  expect builder.add("B", summer, changes_at([earliest_change - 1])) fails :out_of_range(0)
-  expect builder.add("B", summer, changes_at([0, latest_change + 1])) fails :out_of_range(1)
+  expect builder.add("A", cest, []) fails :duplicate_name
+  expect builder.add("B", cest, changes_at([1, 2, 2])) fails :out_of_order(2)
+  expect builder.add("B", cest, changes_at([2, 1])) fails :out_of_order(1)
+  expect builder.add("B", cest, changes_at([earliest_change - 1])) fails :out_of_range(0)
+  expect builder.add("B", cest, changes_at([0, latest_change + 1])) fails :out_of_range(1)
   expect builder.build() == before
 }
 
-fn changes_at(times: [Int]) -> List<Change> { times.map(at => Change { at, offset: summer }) }
+fn changes_at(times: [Int]) -> List<Change> { times.map(at => Change { at, offset: cest }) }
 
 test "a table that's cut short or has a flipped bit is refused" {
-  bytes = packed(winter, changes_at([1, 2, 3]))
+  bytes = packed(cet, changes_at([1, 2, 3]))
   for at in 0..bytes.size {
     expected: InvalidTable = if at < 4 { :not_a_table } else { :bad_checksum }
     expect refusal(bytes[..at]) == expected
@@ -118,45 +111,45 @@ fn refusal(bytes: [u8]) -> InvalidTable? {
 
 test "a table with an offset that's too large is refused" {
   var builder = Builder.new()
-  builder.add("A", winter, [])
+  builder.add("A", cet, [])
   builder.offsets[StoredOffset { seconds: 1 << 31, label: 0 }] = 1
   expect refusal(builder.write()) == :malformed
 }
 
 test "a table with a name that couldn't be found is refused" {
-  var bytes = packed(winter, []).replace("Zone", "Z/ne")
+  var bytes = packed(cet, []).replace("Zone", "Z/ne")
   bytes.store_le32(bytes.size - 4, crc.crc32(0, bytes[..bytes.size - 4]))
   expect refusal(bytes) == :malformed
 }
 
 test "the builder's own check notices a table of any other history" {
   var builder = Builder.new()
-  builder.add("Test/Zone", winter, changes_at([1, 2, 3]))
-  expect builder.reads_back(packed(winter, changes_at([1, 2, 3])))
+  builder.add("Test/Zone", cet, changes_at([1, 2, 3]))
+  expect builder.reads_back(packed(cet, changes_at([1, 2, 3])))
   wrong: List<Int> = each([1, 2], [2, 3], [1, 2, 4], [0, 1, 2, 3], [1, 2, 3, 4])
-  expect not builder.reads_back(packed(winter, changes_at(wrong)))
-  expect not builder.reads_back(packed(summer, changes_at([1, 2, 3])))
+  expect not builder.reads_back(packed(cet, changes_at(wrong)))
+  expect not builder.reads_back(packed(cest, changes_at([1, 2, 3])))
   expect not builder.reads_back(Builder.new().build()) and not builder.reads_back([])
 }
 
 test "the builder's own check notices a name whose capitals differ" {
   var builder = Builder.new()
-  builder.add("test/zone", winter, [])
-  expect not builder.reads_back(packed(winter, []))
+  builder.add("test/zone", cet, [])
+  expect not builder.reads_back(packed(cet, []))
 }
 
 test "the builder's own check notices an offset that differs, and a zone that wasn't added" {
   var builder = Builder.new()
-  builder.add("Test/Zone", winter, changes_at([1]))
+  builder.add("Test/Zone", cet, changes_at([1]))
   offset = each(
-    Offset { ..summer, seconds: 7201 },
-    Offset { ..summer, is_dst: false },
-    Offset { ..summer, abbreviation: "EET" },
+    Offset { ..cest, seconds: 7201 },
+    Offset { ..cest, is_dst: false },
+    Offset { ..cest, abbreviation: "EET" },
   )
-  expect not builder.reads_back(packed(winter, [Change { at: 1, offset }]))
+  expect not builder.reads_back(packed(cet, [Change { at: 1, offset }]))
 
   var larger = copy builder
-  larger.add("Other", winter, [])
+  larger.add("Other", cet, [])
   expect not builder.reads_back(larger.build())
 }
 
@@ -169,7 +162,7 @@ test "the format, worked by hand" {
   ]
   changes = List.filled_by(days.size, i => Change {
     at: days[i] * 86_400 + 3600,
-    offset: if i % 2 == 0 { summer } else { winter },
+    offset: if i % 2 == 0 { cest } else { cet },
   })
 
   var expected = copy "PTZ1".bytes
@@ -202,26 +195,25 @@ test "the format, worked by hand" {
   expected.extend([2, 2 * 48, 0])  // There's one step, of 48 half hours.
   expected.grow_by(16, 0)
   expected.put_le32(crc.crc32(0, expected))
-  expect packed(winter, changes) == expected
+  expect packed(cet, changes) == expected
 }
 
 fn with_future(times: [Int], future: Str) -> Builder {
   var builder = Builder.new()
-  builder.add_with_future("Test/Zone", winter, changes_at(times), future)
+  builder.add_with_future("Test/Zone", cet, changes_at(times), future)
   builder
 }
 
 test "the builder's own check notices a future that differs, or that's joined on wrongly" {
   (july, year) = (1_814_400_000, 365 * 86_400)
-  future = "CET-1CEST,M3.5.0,M10.5.0/3"
-  builder = with_future([july], future)
+  builder = with_future([july], european)
   expect builder.reads_back(builder.write())
   wrong = each(
     with_future([july], ""),
     with_future([july], "CET-1CEST,M3.4.0,M10.5.0/3"),  // This is the same until 2030.
     with_future([july], "CET-1CEST,M3.5.0,J304/3"),
-    with_future([july, july + 1], future),
-    with_future([july, july + year], future),
+    with_future([july, july + 1], european),
+    with_future([july, july + year], european),
   )
   expect not builder.reads_back(wrong.build()) and not wrong.reads_back(builder.build())
 }

@@ -1,8 +1,9 @@
 // Finding a zone whatever its capitals.
 import codec
-import packedzones { Builder, Change, Offset, Table }
+import packedzones { Builder, Offset, Table }
 import tzdata
 import ../demo/world
+import ./helpers { fall, spring }
 
 const july_2027 = 1_814_400_000
 
@@ -144,7 +145,6 @@ test "a table that was built before capitals were ignored" {
 
   table = Table.open(bytes)
   paris = try table.zone("europe/PARIS")
-  cet = Offset { seconds: 3600, abbreviation: "CET" }
-  expect paris.next_change(1_806_195_600) == Change { at: 1_824_944_400, offset: cet }
+  expect paris.next_change(spring.at) == fall
   expect paris.to_universal(1_824_949_800) == :twice(1_824_942_600, 1_824_946_200)
 }

@@ -1,20 +1,10 @@
 // The offset in force and the next change, at times beyond the limit on conversions.
-import packedzones { Builder, Change, Offset, Table, earliest_change, latest_change }
-
-const cet = Offset { seconds: 3600, abbreviation: "CET" }
-const cest = Offset { seconds: 7200, is_dst: true, abbreviation: "CEST" }
-const spring = Change { at: 1_806_195_600, offset: cest }
-const fall = Change { at: 1_824_944_400, offset: cet }
-
-fn packed(initial: Offset, changes: [Change], future: Str = "") -> List<u8> {
-  var builder = Builder.new()
-  builder.add_with_future("Zone", initial, changes, future)
-  builder.build()
-}
+import packedzones { Change, Offset, Table, earliest_change, latest_change }
+import ./helpers { cest, cet, european, fall, packed, spring }
 
 fn answers(bytes: [u8], time: Int) -> (Offset, Change?) {
   table = Table.open(bytes)
-  zone = table.zone("Zone") else panic("the zone is missing")
+  zone = table.zone("Test/Zone") else panic("the zone is missing")
   (zone.offset_at(time), zone.next_change(time))
 }
 
@@ -26,7 +16,7 @@ test "the start of time" {
 test "the end of time" {
   time = each((1 << 62) + 1, Int.max_value())
   expect answers(packed(cet, [spring, fall]), time) == (cet, none)
-  expect answers(packed(cet, [spring, fall], "CET-1CEST,M3.5.0,M10.5.0/3"), time) == (cest, none)
+  expect answers(packed(cet, [spring, fall], european), time) == (cest, none)
 }
 
 test "changes at the first and last second allowed, and none at all" {

@@ -1,10 +1,7 @@
 // Worked cases of zones that state their futures.
 import packedzones { Builder, Change, InvalidFuture, InvalidZone, Offset, Table }
+import ./helpers { cest, cet, european, fall, packed, spring }
 
-const cet = standard("CET", 3600)
-const cest = daylight("CEST", 7200)
-const spring = Change { at: 1_806_195_600, offset: cest }
-const european = "CET-1CEST,M3.5.0,M10.5.0/3"
 const start_of_2028 = 1_830_297_600
 
 fn standard(abbreviation: Str, seconds: i32) -> Offset { Offset { seconds, abbreviation } }
@@ -13,18 +10,12 @@ fn daylight(abbreviation: Str, seconds: i32) -> Offset {
   Offset { seconds, is_dst: true, abbreviation }
 }
 
-fn packed(initial: Offset, changes: [Change], future: Str) -> List<u8> {
-  var builder = Builder.new()
-  builder.add_with_future("Zone", initial, changes, future)
-  builder.build()
-}
-
 // The zone lists just the first of the expected changes.
 fn expect_changes(initial: Offset, future: Str, expected: [(Int, Offset)]) {
   changes = expected.map(((at, offset)) => Change { at, offset })
   bytes = packed(initial, changes[..1], future)
   table = Table.open(bytes)
-  zone = table.zone("Zone") else panic("the zone is missing")
+  zone = table.zone("Test/Zone") else panic("the zone is missing")
   var after = 0
   for change in changes {
     expect zone.next_change(after) == change
@@ -33,25 +24,25 @@ fn expect_changes(initial: Offset, future: Str, expected: [(Int, Offset)]) {
 }
 
 test "a future carries on from the last listed change" {
-  expect_changes(cet, european, [(spring.at, cest), (1_824_944_400, cet), (1_837_645_200, cest)])
+  expect_changes(cet, european, [(spring.at, cest), (fall.at, cet), (1_837_645_200, cest)])
   bytes = packed(cet, [spring], european)
   table = Table.open(bytes)
   july_2026 = 1_784_000_000
-  expect (try table.zone("Zone")).offset_at(july_2026) == cet
+  expect (try table.zone("Test/Zone")).offset_at(july_2026) == cet
 }
 
 test "empty text is no future" {
   var builder = Builder.new()
-  builder.add("Zone", cet, [spring])
+  builder.add("Test/Zone", cet, [spring])
   bytes = packed(cet, [spring], "")
   table = Table.open(bytes)
-  expect bytes == builder.build() and (try table.zone("Zone")).next_change(spring.at) is none
+  expect bytes == builder.build() and (try table.zone("Test/Zone")).next_change(spring.at) is none
 }
 
 test "a future goes on up to the latest time that a change may have" {
   bytes = packed(cet, [spring], european)
   table = Table.open(bytes)
-  zone = try table.zone("Zone")
+  zone = try table.zone("Test/Zone")
   expect zone.to_universal(4_109_884_200) == :skipped(4_109_878_800)
   expect zone.to_universal(4_128_633_000) == :twice(4_128_625_800, 4_128_629_400)
   last = Change { at: 36_028_797_012_291_600, offset: cest }
@@ -72,16 +63,12 @@ test "a history can end at either end of the range of times" {
   first = Change { at: packedzones.earliest_change, offset: cest }
   bytes = packed(cet, [first], european)
   table = Table.open(bytes)
-  zone = try table.zone("Zone")
+  zone = try table.zone("Test/Zone")
   for change in [first, spring, last] { expect zone.next_change(change.at - 1) == change }
 }
 
 test "listing changes that the future would give anyway takes no room" {
-  changes = [
-    spring,
-    Change { at: 1_824_944_400, offset: cet },
-    Change { at: 1_837_645_200, offset: cest },
-  ]
+  changes = [spring, fall, Change { at: 1_837_645_200, offset: cest }]
   expect packed(cet, changes[..each(2, 3)], european) == packed(cet, [spring], european)
 }
 
@@ -114,7 +101,7 @@ test "futures with no changes" {
     each((standard("JST", 32_400), "JST-9"), (daylight("EDT", -14_400), "EST5EDT,0/0,J365/25"))
   bytes = packed(offset, [], future)
   table = Table.open(bytes)
-  zone = try table.zone("Zone")
+  zone = try table.zone("Test/Zone")
   expect zone.next_change(-(1 << 62)) is none and zone.offset_at(start_of_2028) == offset
   expect packed(cet, [], future) fails InvalidFuture.disagrees
 
@@ -124,24 +111,20 @@ test "futures with no changes" {
 }
 
 test "a future that's refused leaves no trace" {
+  name = "Test/Zone"
   var builder = Builder.new()
   for future in ["CET-1CEST", "CET-1CEST,M13.5.0,M10.5.0", "CET-1CEST,M3.5.0,M10.5.0/168"] {
-    expect builder.add_with_future("Zone", cet, [spring], future) fails InvalidFuture.unreadable
+    expect builder.add_with_future(name, cet, [spring], future) fails InvalidFuture.unreadable
   }
 
   crossing = "CET-1CEST,M3.5.0,J87/12"
-  expect builder.add_with_future(
-    "Zone",
-    cet,
-    [spring],
-    crossing,
-  ) fails InvalidFuture.not_alternating
+  expect builder.add_with_future(name, cet, [spring], crossing) fails InvalidFuture.not_alternating
   for future in ["CET-1", "MET-1MEST,M3.5.0,M10.5.0/3", "CET-1CEST,M3.5.0/2:00:01,M10.5.0/3"] {
-    expect builder.add_with_future("Zone", cet, [spring], future) fails InvalidFuture.disagrees
+    expect builder.add_with_future(name, cet, [spring], future) fails InvalidFuture.disagrees
   }
 
-  expect builder.add_with_future("Zone", cet, [], european) fails InvalidFuture.disagrees
-  builder.add_with_future("Zone", cet, [spring], european)
+  expect builder.add_with_future(name, cet, [], european) fails InvalidFuture.disagrees
+  builder.add_with_future(name, cet, [spring], european)
   expect builder.build() == packed(cet, [spring], european)
 }
 
@@ -152,9 +135,9 @@ test "the seconds, the flag and the abbreviation all have to agree" {
 
 test "a zone's own refusals come first, and disagreement last" {
   var builder = Builder.new()
-  builder.add("Zone", cet, [])
+  builder.add("Test/Zone", cet, [])
   future = each("", "?", "AAA0BBB,M3.5.0,J87/12", "AAA0")
-  expect builder.add_with_future("Zone", cet, [], future) fails InvalidZone.duplicate_name
+  expect builder.add_with_future("Test/Zone", cet, [], future) fails InvalidZone.duplicate_name
   expect packed(cet, [spring, spring], future) fails InvalidZone.out_of_order(1)
   expect packed(cet, [Change { ..spring, at: 1 << 55 }], future) fails InvalidZone.out_of_range(0)
   expect packed(cet, [], "AAA0BBB,M3.5.0,J87/12") fails InvalidFuture.not_alternating
@@ -163,7 +146,7 @@ test "a zone's own refusals come first, and disagreement last" {
 test "a caller of add still has only three refusals to match" {
   var builder = Builder.new()
   var position: Int? = none
-  builder.add("Zone", cet, [spring, spring]) catch problem {
+  builder.add("Test/Zone", cet, [spring, spring]) catch problem {
     match problem {
       :duplicate_name | :out_of_range(_) => {}
       :out_of_order(index) => position = index
