@@ -1,4 +1,4 @@
-import ./tests/helpers { cest, cet, european, packed }
+import ./tests/helpers { cest, cet, european, packed, spring }
 
 test "a change takes effect at its own second" {
   changes = [Change { at: 100, offset: cest }, Change { at: 9000, offset: cet }]
@@ -42,6 +42,29 @@ test "a local time can happen more than twice" {
   expect instants == [5, 15, 25, 35]
 }
 
+test "a local time can happen exactly three times" {
+  changes = [10, 20].map(at => Change { at, offset: Offset { seconds: i32(-at) } })
+  bytes = packed(Offset { seconds: 0 }, changes)
+  table = Table.open(bytes)
+  zone = try table.zone("Test/Zone")
+  local = each(0, 9)
+  expect zone.to_universal(local) == :many(Repeats { first: local, last: local + 20, count: 3 })
+  var instants = List<Int>()
+  zone.each_instant(local, instant => instants.push(instant))
+  expect instants == [local, local + 10, local + 20]
+  expect zone.to_universal(-1) == :once(-1) and zone.to_universal(10) == :once(30)
+}
+
+test "a change that doesn't move the clocks is kept, and skips and repeats nothing" {
+  change = Change { at: 1_473_195_600, offset: Offset { seconds: 10_800, abbreviation: "+03" } }
+  bytes = packed(Offset { seconds: 10_800, is_dst: true, abbreviation: "EEST" }, [change])
+  table = Table.open(bytes)
+  zone = try table.zone("Test/Zone")
+  expect zone.next_change(0) == change
+  expect zone.to_universal(1_473_206_399) == :once(1_473_195_599)
+  expect zone.to_universal(1_473_206_400) == :once(1_473_195_600)
+}
+
 test "zones are found by their exact names" {
   names = ["", "UTC", "/", "/UTC", "A/", "A/B", "A/é", "A/B/C"]
   var builder = Builder.new()
@@ -79,6 +102,22 @@ test "a table can be empty" {
   expect table.names().is_empty() and table.zone("") is none
 }
 
+test "a builder can go on after it has built" {
+  utc = Offset { seconds: 0, abbreviation: "UTC" }
+  var builder = Builder.new()
+  builder.add_with_future("Europe/Paris", cet, [spring], european)
+  first = builder.build()
+  builder.add("UTC", utc, [])
+  second = builder.build()
+  expect Table.open(first).names() == ["Europe/Paris"]
+  expect Table.open(second).names() == ["UTC", "Europe/Paris"]
+
+  var fresh = Builder.new()
+  fresh.add_with_future("Europe/Paris", cet, [spring], european)
+  fresh.add("UTC", utc, [])
+  expect second == fresh.build()
+}
+
 test "a zone that's refused leaves no trace" {
   var builder = Builder.new()
   builder.add("A", cet, [])
@@ -89,6 +128,26 @@ test "a zone that's refused leaves no trace" {
   expect builder.add("B", cest, changes_at([earliest_change - 1])) fails :out_of_range(0)
   expect builder.add("B", cest, changes_at([0, latest_change + 1])) fails :out_of_range(1)
   expect builder.build() == before
+}
+
+test "a zone that's refused says why" {
+  expect reason("Taken", [], "") == "the table already has a zone of this name"
+  expect reason("New", [5, 5], "") == "change 1 isn't later than the one before it"
+  expect reason("New", [36_028_797_018_963_968], "") == "change 0 is over a billion years from 1970"
+  expect reason("New", [], "CET-1CEST")
+    == "the future isn't a POSIX TZ rule, or has daylight time with no dates"
+  expect reason("New", [], "CET-1CEST,M3.5.0,J87/12")
+    == "the future's two changes don't take turns in every year"
+  expect reason("New", [], "JST-9") == "the future doesn't agree with the end of the zone's history"
+}
+
+// Returns what a builder that has the zone "Taken" says when it refuses another.
+fn reason(name: Str, times: [Int], future: Str) -> Text {
+  var builder = Builder.new()
+  builder.add("Taken", cet, [])
+  builder.add_with_future(name, cet, changes_at(times), future) catch problem { return "{problem}" }
+
+  panic("the zone was accepted")
 }
 
 fn changes_at(times: [Int]) -> List<Change> { times.map(at => Change { at, offset: cest }) }

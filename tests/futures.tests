@@ -110,6 +110,35 @@ test "futures with no changes" {
   expect packed(offset, [spring], future) fails InvalidFuture.disagrees
 }
 
+test "a future with no changes has to agree in full" {
+  (future, offset, agrees) = each(
+    ("JST-9", standard("JST", 32_400), true),
+    ("JST-9", daylight("JST", 32_400), false),
+    ("JST-9", standard("KST", 32_400), false),
+    ("EST5EDT,0/0,J365/25", standard("EDT", -14_400), false),
+  )
+  changes = [Change { at: 0, offset }]
+  if agrees {
+    expect packed(offset, [], future) succeeds
+    expect packed(cet, changes, future) succeeds
+  } else {
+    expect packed(offset, [], future) fails InvalidFuture.disagrees
+    expect packed(cet, changes, future) fails InvalidFuture.disagrees
+  }
+}
+
+test "a zone can be a TZ rule alone, from one change that agrees with it" {
+  first = Change { at: 0, offset: cet }
+  bytes = packed(cet, [first], european)
+  table = Table.open(bytes)
+  zone = try table.zone("Test/Zone")
+  expect zone.next_change(-1) == first
+  expect zone.next_change(0) == Change { at: 7_520_400, offset: cest }
+  (july_1969, july_2027) = (-15_897_600, 1_814_400_000)
+  expect zone.offset_at(july_1969) == cet and zone.offset_at(july_2027) == cest
+  expect zone.to_universal(1_824_949_800) == :twice(1_824_942_600, 1_824_946_200)
+}
+
 test "a future that's refused leaves no trace" {
   name = "Test/Zone"
   var builder = Builder.new()
