@@ -33,16 +33,7 @@ fn expect_refused_or_consistent(take bytes: List<u8>) -> Bool {
 
   for name in table.names() {
     zone = table.zone(name) else panic("a listed zone wasn't found")
-    var plain = Plain { initial: zone.offset_at(-(1 << 62)), changes: [] }, after = -(1 << 62)
-    while zone.next_change(after) is some(change) {
-      expect change.at > after
-      plain.changes.push(change)
-      after = change.at
-
-      // A forged run can go on for a billion years, and then the model can't list it.
-      if plain.changes.size > 200 { return true }
-    }
-
+    plain = Plain.of_zone(zone) else return true  // A forged run can be too long to list.
     expect_agreement_with(zone, plain)
   }
 

@@ -73,12 +73,7 @@ test "what open doesn't check changes no answer" {
   sound = Parts {}
   sound_bytes = sound.bytes()
   sound_table = Table.open(sound_bytes)
-  zone = try sound_table.zone("A/a")
-  var plain = Plain { initial: zone.offset_at(0), changes: [] }
-  while zone.next_change(plain.changes.last()?.at else 0) is some(change) {
-    plain.changes.push(change)
-  }
-
+  plain = try Plain.of_zone(try sound_table.zone("A/a"))
   bytes = each(
     Parts { padding: 255 },
     Parts { highest_offsets: [2, 2] },

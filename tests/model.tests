@@ -3,6 +3,21 @@ import packedzones { Builder, Change, Instants, Offset, Repeats, Table, Zone }
 
 pub data Plain { initial: Offset, changes: List<Change> }
 
+// Lists the changes that a zone reports, which have to be in order. Returns none if there are over
+// 200, since a run can go on for a billion years.
+pub fn Plain.of_zone(zone: Zone) -> Plain? {
+  var after = -(1 << 62)
+  var plain = Plain { initial: zone.offset_at(after), changes: [] }
+  while zone.next_change(after) is some(change) {
+    expect change.at > after
+    plain.changes.push(change)
+    after = change.at
+    if plain.changes.size > 200 { return none }
+  }
+
+  plain
+}
+
 pub fn Plain.offset_at(self, universal: Int) -> Offset {
   @changes.last_where(change => change.at <= universal)?.offset else @initial
 }
