@@ -65,37 +65,6 @@ test "a change that doesn't move the clocks is kept, and skips and repeats nothi
   expect zone.to_universal(1_473_206_400) == :once(1_473_195_600)
 }
 
-test "zones are found by their exact names" {
-  names = ["", "UTC", "/", "/UTC", "A/", "A/B", "A/é", "A/B/C"]
-  var builder = Builder.new()
-  for index, name in reverse names { builder.add(name, Offset { seconds: i32(index) }, []) }
-  bytes = builder.build()
-  table = Table.open(bytes)
-  expect table.names() == names.map(name => "{name}")
-  for index, name in names { expect (try table.zone(name)).to_local(0) == index }
-  expect ["A", "B", "A/C", "A/B/", "B/B"].all(name => table.zone(name) is none)
-}
-
-test "any text is a name, and finds only its own zone" (given: List<Text>) {
-  names = Set.of(given).keys()
-  var builder = Builder.new()
-  for index, name in names {
-    builder.add(name, Offset { seconds: i32(index), abbreviation: name }, [])
-  }
-
-  bytes = builder.build()
-  table = Table.open(bytes)
-  expect table.names().sorted() == names.sorted()
-  for name in names {
-    expect (try table.zone(name)).offset_at(0).abbreviation == name
-    for near in ["{name}", " {name}", "{name}/", "/{name}", name.upper_ascii()] {
-      alike = table.names().first_where(listed => listed.lower_ascii() == near.lower_ascii())
-      expected = names.find(near) else names.find(alike else near)
-      expect table.zone(near).map(zone => zone.to_local(0)) == expected
-    }
-  }
-}
-
 test "a table can be empty" {
   bytes = Builder.new().build()
   table = Table.open(bytes)

@@ -1,9 +1,40 @@
-// Finding a zone whatever its capitals.
+// Listing the zones' names, and finding a zone by its name in any capitals.
 import codec
 import packedzones { Builder, Offset, Table }
 import tzdata
 import ../demo/world
 import ./helpers { fall, spring }
+
+test "names are listed by area and then place, and are found wherever their slashes are" {
+  names = ["", "UTC", "/", "/UTC", "A/", "A/B", "A/é", "A/B/C"]
+  var builder = Builder.new()
+  for index, name in reverse names { builder.add(name, Offset { seconds: i32(index) }, []) }
+  bytes = builder.build()
+  table = Table.open(bytes)
+  expect table.names() == names.map(name => "{name}")
+  for index, name in names { expect (try table.zone(name)).to_local(0) == index }
+  expect ["A", "B", "A/C", "A/B/", "B/B"].all(name => table.zone(name) is none)
+}
+
+test "any text is a name, and a near miss may differ only in capitals" (given: List<Text>) {
+  names = Set.of(given).keys()
+  var builder = Builder.new()
+  for index, name in names {
+    builder.add(name, Offset { seconds: i32(index), abbreviation: name }, [])
+  }
+
+  bytes = builder.build()
+  table = Table.open(bytes)
+  expect table.names().sorted() == names.sorted()
+  for name in names {
+    expect (try table.zone(name)).offset_at(0).abbreviation == name
+    for near in ["{name}", " {name}", "{name}/", "/{name}", name.upper_ascii()] {
+      alike = table.names().first_where(listed => listed.lower_ascii() == near.lower_ascii())
+      expected = names.find(near) else names.find(alike else near)
+      expect table.zone(near).map(zone => zone.to_local(0)) == expected
+    }
+  }
+}
 
 const july_2027 = 1_814_400_000
 
@@ -64,7 +95,7 @@ test "every real zone answers the same in small letters, capitals or a mix" {
 }
 
 // The zones are 1, 2, 3… hours ahead.
-fn packed(names: [Text]) -> List<u8> {
+fn table_of(names: [Text]) -> List<u8> {
   var builder = Builder.new()
   for index, name in names {
     builder.add(name, Offset { seconds: i32(3600 * (index + 1)) }, [])
@@ -76,7 +107,7 @@ fn packed(names: [Text]) -> List<u8> {
 fn hours(table: Table, name: Str) -> Int? { table.zone(name).map(zone => zone.to_local(0) / 3600) }
 
 test "only ASCII letters have capitals" {
-  bytes = packed(["Bay[1]", "Dock@2", "École", "Kiln"])
+  bytes = table_of(["Bay[1]", "Dock@2", "École", "Kiln"])
   table = Table.open(bytes)
   for index, name in ["BAY[1]", "dock@2", "ÉCOLE", "kiln"] {
     expect hours(table, name) == index + 1
@@ -86,7 +117,7 @@ test "only ASCII letters have capitals" {
 }
 
 test "areas may differ only in capitals, and are listed as they were added" {
-  bytes = packed(["Lab/North", "LAB/South", "lab/West"])
+  bytes = table_of(["Lab/North", "LAB/South", "lab/West"])
   table = Table.open(bytes)
   for index, name in ["lab/north", "Lab/SOUTH", "LAB/west"] {
     expect hours(table, name) == index + 1
@@ -98,7 +129,7 @@ test "areas may differ only in capitals, and are listed as they were added" {
 
 test "names that differ only in capitals keep their own zones, and others find the first listed" {
   names: List<Text> = ["lab/x", "Lab/x", "Lab/X", "utc", "UTC"]
-  bytes = packed(names)
+  bytes = table_of(names)
   table = Table.open(bytes)
   for index, name in names { expect hours(table, name) == index + 1 }
   expect table.names() == ["UTC", "utc", "Lab/X", "Lab/x", "lab/x"]
@@ -106,7 +137,7 @@ test "names that differ only in capitals keep their own zones, and others find t
 }
 
 test "two names that differ only in capitals" {
-  bytes = packed(["Lab", "LAB"])
+  bytes = table_of(["Lab", "LAB"])
   table = Table.open(bytes)
   expect hours(table, "Lab") == 1
   expect hours(table, each("LAB", "lab", "lAb")) == 2
@@ -123,7 +154,7 @@ fn spelled(spelling: Spelling) -> Text {
 
 test "a lookup agrees with a search of the list of names" (given: List<Spelling>, asked: Spelling) {
   names = Set.of(given.map(spelling => spelled(spelling))).keys()
-  bytes = packed(names)
+  bytes = table_of(names)
   table = Table.open(bytes)
   for name in names + [spelled(asked)] {
     for spelling in [name, name.lower_ascii(), name.upper_ascii()] {
