@@ -152,6 +152,17 @@ A table from someone you don't trust can cost far more than a real one of its si
 - `names` spells out an area for each of its zones, so its result can grow with the square of the
   table's size. A 40 KB table can list 80 MB, and a 160 KB one 1.3 GB. On such a table, use `zone`.
 
+## Working on the package
+The gate is `stet prove --thorough`, and then `stet test --thorough --scripts`.
+
+| Where | What's there |
+|-|-|
+| NAME.tests | The tests of the module NAME.stet beside it, which can see its private names |
+| tests/ | The tests of the package as a whole, and their shared helpers and slow model |
+| test/ | Scripts that run built programs, for the largest inputs, the times and a device's release. Stet looks for them under this name, and runs them only with `--scripts` |
+| tests/spacings.stet | A timed test that test/spacings.sh builds. In test/ itself, it wouldn't be optimized |
+| bench/ | The benchmark behind the times above. It only measures, and the gate doesn't run it |
+
 ## What's proved
 - **You get back the history that you put in, or no table.** `add` accepts exactly the zones whose
   name is new and whose changes are in order and in range, and disturbs no other. If `build`

@@ -1,4 +1,6 @@
 // Evenly spaced changes build in about the same time, whatever the spacing.
+//
+// test/spacings.sh builds and runs this. In test/ itself, it would be run without optimizing.
 import packedzones { Builder, Change, Offset, Table }
 
 const a = Offset { seconds: 0, abbreviation: "A" }
