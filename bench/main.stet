@@ -40,8 +40,12 @@ fn queries(zone_count: Int, start: Int, end: Int) -> timing.Inputs<Query> {
 
 fn main() {
   names = tzdata.names()
-  has_futures = Env.args().any(arg => arg == "--futures")
-  bytes = world.pack_files(names, world.start_of_2038, has_futures)
+  var files = world.read_all(:fat)
+  if not Env.args().any(arg => arg == "--futures") {
+    for edit file in files { file.future = "" }
+  }
+
+  bytes = world.pack(files)
   table = Table.open(bytes)
   zones = names.map(name => table.zone(name) else panic("{name} is missing"))
   plain = names.map(name => unpacked(name))

@@ -2,11 +2,10 @@
 // clocks. A device would do just the second half, on bytes that were built elsewhere.
 import packedzones { Table, Zone }
 import time
-import tzdata
 import ./world
 
 fn main() {
-  bytes = world.pack_files(tzdata.names(), world.start_of_2038)
+  bytes = world.pack(world.read_all(:fat))
 
   table = Table.open(bytes)
   Console.print("{table.names().size} zones take {bytes.size.with_commas()} bytes.")

@@ -9,41 +9,45 @@ pub const start_of_2038 = 2_145_916_800
 // 1800-01-01, which is before any real zone's first change.
 pub const start_of_1800 = -5_364_662_400
 
-// Returns a table of the named zones, with their changes up to a universal time.
-pub fn pack(names: [Text], until: Int) -> List<u8> {
+// A slim zone file stops listing changes where its future can take over. A fat one goes on to 2038.
+pub type Form = slim | fat
+
+// What a zone's file says. Each change is a universal time and the offset that it brings in.
+pub data ZoneFile {
+  name: Text,
+  initial: zone.Offset,
+  changes: List<(Int, zone.Offset)>,
+  future: Text,
+}
+
+// Returns a table of the zones.
+pub fn pack(files: [ZoneFile]) -> List<u8> {
   var builder = Builder.new()
-  for name in names {
-    source = load(name)
-    initial = source.offset_at(Moment.from_seconds(start_of_1800))
-    listed = list_changes(source, until)
-    changes = listed.map(change => Change { at: change.0, offset: converted(change.1) })
-    builder.add(name, converted(initial), changes)
+  for file in files {
+    changes = file.changes.map(change => Change { at: change.0, offset: converted(change.1) })
+    builder.add_with_future(file.name, converted(file.initial), changes, file.future)
   }
 
   builder.build()
 }
 
-// Returns a table of the named zones, with all the changes that their files list, any more that
-// come before a universal time, and their futures.
-pub fn pack_files(names: [Text], until: Int, has_futures: Bool = true) -> List<u8> {
-  var builder = Builder.new()
-  for name in names {
-    source = load(name)
-    ending = read_ending(name) else panic("{name} has no TZif file that can be read")
-    var listed = list_changes(source, max(until, ending.last_change else until))
+// Returns every real zone.
+pub fn read_all(form: Form) -> List<ZoneFile> { tzdata.names().map(name => read(name, form)) }
 
+fn read(name: Str, form: Form) -> ZoneFile {
+  source = load(name)
+  ending = read_ending(name) else panic("{name} has no TZif file that can be read")
+  changes = if ending.last_change is some(last) and (form == :slim or last >= start_of_2038) {
     // A file's last change may leave the offset as it was, and just mark where its future starts.
-    if ending.last_change is some(at) and at >= until {
-      listed.push((at, source.offset_at(Moment.from_seconds(at))))
-    }
-
-    initial = source.offset_at(Moment.from_seconds(start_of_1800))
-    changes = listed.map(change => Change { at: change.0, offset: converted(change.1) })
-    future = if has_futures { ending.future } else { "" }
-    builder.add_with_future(name, converted(initial), changes, future)
+    list_changes(source, last) + [(last, source.offset_at(Moment.from_seconds(last)))]
+  } else if form == :fat {
+    list_changes(source, start_of_2038)
+  } else {
+    []
   }
 
-  builder.build()
+  initial = source.offset_at(Moment.from_seconds(start_of_1800))
+  ZoneFile { name, initial, changes, future: ending.future }
 }
 
 pub data Ending { last_change: Int?, future: Text }
@@ -67,6 +71,7 @@ pub fn read_ending(name: Str) -> Ending? {
 
 pub fn load(name: Str) -> zone.Zone { tzdata.load(name) else panic("tzdata has no zone {name}") }
 
+// Returns a zone's changes that come before a universal time.
 pub fn list_changes(source: zone.Zone, until: Int) -> List<(Int, zone.Offset)> {
   var changes = List<(Int, zone.Offset)>(), after = Moment.from_seconds(start_of_1800)
   while source.next_change(after) is some(at) and at.seconds() < until {

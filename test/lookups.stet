@@ -5,7 +5,7 @@ import tzdata
 import ../demo/world
 
 fn main() {
-  bytes = world.pack_files(tzdata.names(), world.start_of_2038)
+  bytes = world.pack(world.read_all(:fat))
   table = Table.open(bytes)
   var slowest = 0s
   for name in tzdata.names() {

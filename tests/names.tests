@@ -38,7 +38,7 @@ test "any text is a name, and a near miss may differ only in capitals" (given: L
 
 const july_2027 = 1_814_400_000
 
-fn real_zones() -> List<u8> { world.pack_files(tzdata.names(), world.start_of_2038) }
+fn real_zones() -> List<u8> { world.pack(world.read_all(:fat)) }
 
 test "real zones are found in any capitals, and near misses aren't" {
   set_time_limit(120s)
