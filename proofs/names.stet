@@ -1,12 +1,5 @@
-// Why a name can be looked up in two parts.
+// The steps behind the lemmas in names.stet, which show why a name can be looked up in two parts.
 part of packedzones
-
-// Whether an area and one of its places each match their part of a name, whatever the capitals.
-spec fn Parts.matches(self, area: Int, row: Int, name: Str) -> Bool {
-  @area_bounds.value(area) <= row < @area_bounds.value(area + 1)
-    and @areas.value(area).equals_no_case_ascii(split_name(name).0.bytes)
-    and @places.value(row).equals_no_case_ascii(split_name(name).1.bytes)
-}
 
 // A slash matches only a slash, so a name that matches a stored one splits where that does.
 proof fn splits_as_stored(parts: Parts, area: Int, row: Int, listed: Str, name: Str) {
