@@ -40,28 +40,26 @@ pub proof fn ignores_capitals(table: Table, listed: Text, name: Str) {
   }
 }
 
-// Whether a name is one of the table's areas, followed by one of that area's places.
-spec fn Parts.has_name(self, name: Str) -> Bool {
-  any area in 0..@areas.size { @area_has_name(area, name) }
-}
-
-spec fn Parts.area_has_name(self, area: Int, name: Str) -> Bool {
-  @has_name_before(area, @area_bounds.value(area + 1), name)
-}
-
-spec fn Parts.has_name_before(self, area: Int, end: Int, name: Str) -> Bool {
-  any row in @area_bounds.value(area)..end { name.bytes == @areas.value(area) + @places.value(row) }
-}
-
-// Whether a row of the places, after the area that it's in, spells a name.
-spec fn Parts.is_named(self, row: Int, name: Str) -> Bool {
-  opaque
-  any area in 0..@areas.size { @spells(area, row, name) }
-}
-
+// Whether a row is one of an area's places, and the two together are a name.
 spec fn Parts.spells(self, area: Int, row: Int, name: Str) -> Bool {
   @area_bounds.value(area) <= row < @area_bounds.value(area + 1)
     and name.bytes == @areas.value(area) + @places.value(row)
+}
+
+// Whether any row spells a name.
+spec fn Parts.has_name(self, name: Str) -> Bool {
+  any area in 0..@areas.size { @has_name_before(area, @area_bounds.value(area + 1), name) }
+}
+
+// Whether one of an area's rows before `end` does.
+spec fn Parts.has_name_before(self, area: Int, end: Int, name: Str) -> Bool {
+  any row in @area_bounds.value(area)..end { @spells(area, row, name) }
+}
+
+// Whether a row spells a name, in whichever area it's in.
+spec fn Parts.is_named(self, row: Int, name: Str) -> Bool {
+  opaque
+  any area in 0..@areas.size { @spells(area, row, name) }
 }
 
 spec fn Parts.is_named_no_case(self, row: Int, name: Str) -> Bool {
