@@ -28,10 +28,11 @@ each thing has the rows from its own bound up to the next.
 | padding | 16 zeros | Room for a 64-bit load at the end of any part |
 | checksum | 4 bytes | The CRC-32 of all that's before it, little-endian |
 
-A zone's future is its last stretch: a rule that runs to the end of the range of times. Its count
-would widen the whole column, so its extra is negative, and the count is that extra plus clauses ×
-(1,141,709,100 − the start's year), where the year is `year_near` of format/yearly.stet. Code from
-before futures refuses such a table as malformed, since it takes the extra for a count below 1.
+The changes that a zone's future adds are its *tail*. That's its last stretch: a rule that runs to
+the end of the range of times. Its count would widen the whole column, so its extra is negative, and
+the count is that extra plus clauses × (1,141,709,100 − the start's year), where the year is
+`year_near` of format/yearly.stet. Code from before futures refuses such a table as malformed, since
+it takes the extra for a count below 1.
 
 `open` may let a table differ from this where no answer depends on it: in padding, in spare bits,
 and in steps, clauses and indexes that nothing uses. A history's lowest and highest offsets need

@@ -126,7 +126,7 @@ pub fn Builder.add_with_future(
   future: Str,
 ) fails InvalidZone | InvalidFuture {
   spec fits = future.is_empty()
-    or (futures.read(future) returns stated and stated.agrees_with(initial, changes))
+    or (Schedule.read(future) returns schedule and schedule.agrees_with(initial, changes))
 
   claim succeeds == ((old self).can_add(name, changes) and fits)
   claim if fails { identical(self, old self) }
@@ -134,7 +134,7 @@ pub fn Builder.add_with_future(
 
   // The zone is the one that `add` would make, if it were given the future's changes too.
   claim if succeeds {
-    added = if future.is_empty() { [] } else { futures.read(future).changes_after(changes) }
+    added = if future.is_empty() { [] } else { Schedule.read(future).changes_after(changes) }
     every all: List<Change> {
       if all == changes + added { @has_zone(name, initial, all) }
     }
@@ -142,14 +142,14 @@ pub fn Builder.add_with_future(
 
   if future.is_empty() { return @add(name, initial, changes) }
   @check(name, changes)
-  rule = futures.read(future)
-  if not rule.agrees_with(initial, changes) { fail InvalidFuture.disagrees }
+  schedule = Schedule.read(future)
+  if not schedule.agrees_with(initial, changes) { fail InvalidFuture.disagrees }
 
   var history = @numbered(initial, changes)
   spec listed = history.changes()
-  history.tail = @tail_after(changes, rule)
-  proof joins(self, listed, changes, tail_changes(history.tail), rule.changes_after(changes))
-  prove @has_changes(history.changes(), changes + rule.changes_after(changes))
+  history.tail = @tail_after(changes, schedule)
+  proof joins(self, listed, changes, tail_changes(history.tail), schedule.changes_after(changes))
+  prove @has_changes(history.changes(), changes + schedule.changes_after(changes))
   @insert(name, history)
 }
 
@@ -175,9 +175,7 @@ fn Builder.numbered(edit self, initial: Offset, changes: [Change]) -> History {
   history
 }
 
-spec fn tail_changes(tail: Tail?) -> [Entry] {
-  if tail is some(rest) { rest.changes() } else { [] }
-}
+spec fn tail_changes(tail: Tail?) -> [Entry] { tail?.changes() else [] }
 
 proof fn joins(builder: Builder, marks: [Entry], listed: [Change], rest: [Entry], added: [Change]) {
   require builder.has_changes(marks, listed), builder.has_changes(rest, added)
@@ -185,11 +183,11 @@ proof fn joins(builder: Builder, marks: [Entry], listed: [Change], rest: [Entry]
   claim builder.has_changes(marks + rest, listed + added)
 }
 
-// Returns the changes that a future adds to the listed ones, if there are any.
-fn Builder.tail_after(edit self, listed: [Change], future: Future) -> Tail? {
-  claim @has_changes(tail_changes(result), future.changes_after(listed)) and @extends(old self)
+// Returns the changes that a schedule adds to the listed ones, if there are any.
+fn Builder.tail_after(edit self, listed: [Change], schedule: Schedule) -> Tail? {
+  claim @has_changes(tail_changes(result), schedule.changes_after(listed)) and @extends(old self)
 
-  :seasonal(seasons) = future else return none
+  :seasonal(seasons) = schedule else return none
   last = try listed.last()
   (start, end) = (seasons.turns.first_after(last.at), seasons.turns.first_after(latest_change))
   if start >= end { return none }

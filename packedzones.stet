@@ -15,9 +15,9 @@ import ./format/period { Period, forever }
 import ./format/stretches { Stretches, Timeline }
 import ./format/tail { Tail }
 import ./format/texts { Texts }
-import ./future as futures { Future }
 import ./packing/history { History, Mark }
 import ./packing/packer { Packer }
+import ./schedule { Schedule }
 
 // A time to convert. The range leaves room to add any offset.
 pub type Time = Int where -(1 << 62) <= it <= 1 << 62

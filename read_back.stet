@@ -108,12 +108,12 @@ fn Zone.has_history(self, history: History) -> Bool {
   }
 
   last = @period_at(time)
-  future = history.tail else return last == Period.endless(offset)
+  tail = history.tail else return last == Period.endless(offset)
 
-  // A future has too many changes to ask about. They have to come next, and be the zone's last.
+  // A tail has too many changes to ask about. They have to come next, and be the zone's last.
   last.offset == offset
-    and last.end == future.turns.at(future.start)
-    and @parts.stretches.ends_with(@timeline, future)
+    and last.end == tail.turns.at(tail.start)
+    and @parts.stretches.ends_with(@timeline, tail)
 }
 
 proof fn gives_back(builder: Builder, table: Table, name: Str, initial: Offset, changes: [Change]) {

@@ -177,32 +177,32 @@ pub fn Rules.last_change(self, run: Run, start: Value) -> (Int, Int) {
   (time, @offsets.get(run.row + (run.count - 1) % run.per_year))
 }
 
-// Whether a checked run's last changes are a future's. Its clauses settle that for every year.
-pub fn Rules.ends_with(self, run: Run, start: Value, future: Tail) -> Bool {
+// Whether a checked run's last changes are a tail's. Its clauses settle that for every year.
+pub fn Rules.ends_with(self, run: Run, start: Value, tail: Tail) -> Bool {
   proved require @can_read(run, start)
 
-  claim if result { future.is_end_of(@changes(run, start)) }
+  claim if result { tail.is_end_of(@changes(run, start)) }
 
-  first = Turn.of(future.end - run.count) else return false
+  first = Turn.of(tail.end - run.count) else return false
   year = yearly.year_near(start)
-  if run.per_year != 2 or first > future.start { return false }
-  if not @is_turn(run.row, year, future, first) { return false }
-  if not @is_turn(run.row + 1, year, future, first + 1) { return false }
-  prove every index, change in @changes(run, start) { change == future.change(first + index) } by {
-    makes_turn(self, run, start, future, first, index)
+  if run.per_year != 2 or first > tail.start { return false }
+  if not @is_turn(run.row, year, tail, first) { return false }
+  if not @is_turn(run.row + 1, year, tail, first + 1) { return false }
+  prove every index, change in @changes(run, start) { change == tail.change(first + index) } by {
+    makes_turn(self, run, start, tail, first, index)
   }
 
   true
 }
 
 // Whether a clause, from some year on, is the same as every other turn from `turn` on.
-fn Rules.is_turn(self, row: Int, year: Year, future: Tail, turn: Turn) -> Bool {
+fn Rules.is_turn(self, row: Int, year: Year, tail: Tail, turn: Turn) -> Bool {
   require 0 <= row < @times.size
 
-  (stored, wanted) = (Yearly.from_code(@times.get(row)), future.turns.yearly(turn))
+  (stored, wanted) = (Yearly.from_code(@times.get(row)), tail.turns.yearly(turn))
   stored == Yearly { ..wanted, years_on: stored.years_on }
     and year + stored.years_on == turn.floor_div(2) + wanted.years_on
-    and @offsets.get(row) == future.offset(turn)
+    and @offsets.get(row) == tail.offset(turn)
 }
 
 // Returns the period that holds a time, as if the run's last change were the zone's last.

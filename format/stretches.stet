@@ -25,11 +25,11 @@ pub type Body = listed(Listed) | run(Run)
 // `size` steps, from the byte at `position`. A first step that goes back goes to `previous_offset`.
 pub data Listed { position: Int, size: Int, previous_offset: Int }
 
-// A future's run has billions of changes, and that count would widen every row of its column. So
+// A tail's run has billions of changes, and that count would widen every row of its column. So
 // it's stored as a negative number, which is how many changes short of this year the run stops.
 const end_year = yearly.year_near(1 << 55) + 3
 
-pub data Stretch { start: Int, offset: Int, body: Body, is_future: Bool = false }
+pub data Stretch { start: Int, offset: Int, body: Body, is_tail: Bool = false }
 
 // One history: its rows of stretches, its offset before them, and the last change that they give.
 pub type Timeline {
@@ -157,7 +157,7 @@ pub fn put(edit out: List<u8>, rows: [Stretch], clauses: [Clause], step_bytes: [
       :listed(list) => (list.position << (size_bits + 1) | list.size, list.previous_offset)
       :run(run) => (
         run.row << (size_bits + 1) | rule_bit | run.per_year,
-        if row.is_future { run.count - run.per_year * years_left(row.start) } else { run.count },
+        if row.is_tail { run.count - run.per_year * years_left(row.start) } else { run.count },
       )
     }
 
@@ -346,16 +346,16 @@ fn Stretches.last_change(self, row: Int) -> (Int, Int) {
   }
 }
 
-// Whether a timeline's last changes are a future's.
-pub fn Stretches.ends_with(self, timeline: Timeline, future: Tail) -> Bool {
+// Whether a timeline's last changes are a tail's.
+pub fn Stretches.ends_with(self, timeline: Timeline, tail: Tail) -> Bool {
   proved require @has_timeline(timeline)
 
-  claim if result { future.is_end_of(@changes(timeline.first, timeline.end)) }
+  claim if result { tail.is_end_of(@changes(timeline.first, timeline.end)) }
 
   row = timeline.end - 1
   row >= timeline.first
     and @body(row) is :run(run)
-    and @rules.ends_with(run, @starts.get(row), future)
+    and @rules.ends_with(run, @starts.get(row), tail)
 }
 
 // Returns the period that holds a time.

@@ -1,5 +1,5 @@
-// The changes that a future adds to the end of a history. There are billions, so only proofs list
-// them.
+// The changes that a zone's schedule adds to the end of its history. There are billions, so only
+// proofs list them.
 import ./listing { Entry }
 import ./turns { Turn, Turns }
 

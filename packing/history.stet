@@ -6,10 +6,10 @@ import ../format/tail { Tail }
 pub data Mark { at: Value, offset: Int }
 pub data History { initial: Int, marks: List<Mark>, tail: Tail? = none }
 
-// The listed changes, and then the future's.
+// The listed changes, and then the tail's.
 pub spec fn History.changes(self) -> [Entry] {
   listed = @marks.map(mark => Entry { at: mark.at, offset: mark.offset })
-  if @tail is some(rest) { listed + rest.changes() } else { listed }
+  if @tail is some(tail) { listed + tail.changes() } else { listed }
 }
 
 // Returns the offset that a mark replaces.
@@ -24,8 +24,8 @@ pub fn History.least_by(self, key: fn(Int) -> Int) -> Int {
     if key(mark.offset) < key(least) { least = mark.offset }
   }
 
-  if @tail is some(rest) {
-    for offset in [rest.first_offset, rest.second_offset] {
+  if @tail is some(tail) {
+    for offset in [tail.first_offset, tail.second_offset] {
       if key(offset) < key(least) { least = offset }
     }
   }

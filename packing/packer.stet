@@ -20,18 +20,18 @@ pub fn Packer.new() -> Packer {
 }
 
 pub fn Packer.add(edit self, history: History) {
-  future = history.tail else return @add_marks(history, history.marks.size)
+  tail = history.tail else return @add_marks(history, history.marks.size)
 
-  // The future's run takes over the last marks, as far back as it reproduces them. That saves their
+  // The tail's run takes over the last marks, as far back as it reproduces them. That saves their
   // stretch, and keeps the present in the last one, where a query looks first.
-  var start = future.start
+  var start = tail.start
   for mark in reverse history.marks {
-    if mark.at != future.turns.at(start - 1) or mark.offset != future.offset(start - 1) { break }
+    if mark.at != tail.turns.at(start - 1) or mark.offset != tail.offset(start - 1) { break }
     start -= 1
   }
 
-  @add_marks(history, history.marks.size - (future.start - start))
-  @add_tail(Tail { ..future, start })
+  @add_marks(history, history.marks.size - (tail.start - start))
+  @add_tail(Tail { ..tail, start })
 }
 
 // Adds stretches for the first `count` marks.
@@ -53,17 +53,17 @@ fn Packer.add_marks(edit self, history: History, count: Int) {
   @rows.append(exceptions.pack(history, packed, marks.size, edit @pool))
 }
 
-fn Packer.add_tail(edit self, future: Tail) {
+fn Packer.add_tail(edit self, tail: Tail) {
   // A run's clauses count their years from that of its first change.
-  start = future.turns.at(future.start)
-  rule = [future.start, future.start + 1].map(turn => {
-    time = future.turns.yearly(turn)
+  start = tail.turns.at(tail.start)
+  rule = [tail.start, tail.start + 1].map(turn => {
+    time = tail.turns.yearly(turn)
     years_on = time.years_on + turn.floor_div(2) - yearly.year_near(start)
-    Clause { time: Yearly { ..time, years_on }, offset: future.offset(turn) }
+    Clause { time: Yearly { ..time, years_on }, offset: tail.offset(turn) }
   })
 
-  run = Run { row: @rule_row(rule), per_year: rule.size, count: future.size() }
-  @rows.push(Stretch { start, offset: rule[0].offset, body: :run(run), is_future: true })
+  run = Run { row: @rule_row(rule), per_year: rule.size, count: tail.size() }
+  @rows.push(Stretch { start, offset: rule[0].offset, body: :run(run), is_tail: true })
 }
 
 pub fn Packer.put(self, edit out: List<u8>) {

@@ -96,19 +96,19 @@ proof fn skips_no_change(rules: Rules, run: Run, start: Value, time: Int, years:
   yearly.drift_is_bounded(Yearly.from_code(rules.times.value(run.row)), first, first + years)
 }
 
-// A run whose two clauses are a future's first turns makes each later turn too.
-proof fn makes_turn(rules: Rules, run: Run, start: Value, future: Tail, first: Turn, index: Int) {
+// A run whose two clauses are a tail's first turns makes each later turn too.
+proof fn makes_turn(rules: Rules, run: Run, start: Value, tail: Tail, first: Turn, index: Int) {
   spec (year, slot) = (yearly.year_near(start), index % 2)
 
   require rules.can_read(run, start), run.per_year == 2
-  require 0 <= index < run.count, first + run.count == future.end
-  require rules.is_turn(run.row + slot, year, future, first + slot)
+  require 0 <= index < run.count, first + run.count == tail.end
+  require rules.is_turn(run.row + slot, year, tail, first + slot)
 
-  claim rules.change(run, start, index) == future.change(first + index)
+  claim rules.change(run, start, index) == tail.change(first + index)
 
   is_clause(rules, run, start, index / 2, slot)
 
   // The turn has the same yearly time as the clause's first turn, and is as many years on.
-  prove future.turns.yearly(first + index) == future.turns.yearly(first + slot)
+  prove tail.turns.yearly(first + index) == tail.turns.yearly(first + slot)
   prove (first + index).floor_div(2) == (first + slot).floor_div(2) + index / 2
 }
