@@ -163,6 +163,11 @@ The gate is `stet prove --thorough`, and then `stet test --thorough --scripts`.
 | tests/spacings.stet | A timed test that test/spacings.sh builds. In test/ itself, it wouldn't be optimized |
 | bench/ | The benchmark behind the times above. It only measures, and the gate doesn't run it |
 
+A spec is named for the fact that it states, such as `has_indexes`, and never runs. The code that
+tests that fact has the same name after `check_`, as in `check_has_indexes`. A check that returns
+what it found starts with `checked_`, as `checked_end` does. The two halves are written separately,
+so that one slip can't change both.
+
 ## What's proved
 - **You get back the history that you put in, or no table.** `add` accepts exactly the zones whose
   name is new and whose changes are in order and in range, and disturbs no other. If `build`

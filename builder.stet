@@ -110,7 +110,7 @@ pub fn Builder.add(edit self, name: Str, initial: Offset, changes: [Change]) fai
   claim if succeeds { @has_zone(name, initial, changes) } else { identical(self, old self) }
   claim @adds_only(old self, name)
 
-  @check(name, changes)
+  @check_can_add(name, changes)
   history = @numbered(initial, changes)
   @insert(name, history)
 }
@@ -141,7 +141,7 @@ pub fn Builder.add_with_future(
   }
 
   if future.is_empty() { return @add(name, initial, changes) }
-  @check(name, changes)
+  @check_can_add(name, changes)
   schedule = Schedule.read(future)
   if not schedule.agrees_with(initial, changes) { fail InvalidFuture.disagrees }
 
@@ -153,7 +153,7 @@ pub fn Builder.add_with_future(
   @insert(name, history)
 }
 
-fn Builder.check(self, name: Str, changes: [Change]) fails InvalidZone {
+fn Builder.check_can_add(self, name: Str, changes: [Change]) fails InvalidZone {
   claim succeeds == @can_add(name, changes)
 
   if @zone_histories.has(name) { fail :duplicate_name }
@@ -245,7 +245,7 @@ pub fn Builder.build(self) -> List<u8> {
   }
 
   bytes = @write()
-  if not @reads_back(bytes) {
+  if not @check_is_in(bytes) {
     panic("the table doesn't give back the histories that were added")
   }
 

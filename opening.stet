@@ -55,9 +55,9 @@ fn read_parts(bytes: [u8]) -> Parts? {
   }
 
   is_sound = at == bytes.size
-    and parts.has_sound_names()
-    and parts.has_sound_offsets(bytes.size)
-    and parts.has_sound_histories()
+    and parts.check_names_are_sound()
+    and parts.check_offsets_are_sound(bytes.size)
+    and parts.check_histories_are_sound()
 
   if is_sound { parts } else { none }
 }
@@ -68,10 +68,10 @@ fn read_parts(bytes: [u8]) -> Parts? {
 // functions, nor `Value.of` or `Int.min_value`. An importer's proofs would have to assume that such
 // a call returns, and then couldn't meet `must not panic`. test/device.sh fails if one slips in.
 spec fn Parts.are_sound(self) -> Bool {
-  @are_sound_names() and @are_sound_offsets() and @are_sound_histories()
+  @names_are_sound() and @offsets_are_sound() and @histories_are_sound()
 }
 
-spec fn Parts.are_sound_names(self) -> Bool {
+spec fn Parts.names_are_sound(self) -> Bool {
   @area_bounds.has_bounds(@areas.size, @places.size)
     and @zone_histories.size == @places.size
     and @zone_histories.has_indexes(@initial_offsets.size)
@@ -87,29 +87,30 @@ spec fn Parts.is_sound_area(self, area: Int) -> Bool {
 }
 
 // Whether `zone` can find every name, and each has a history.
-fn Parts.has_sound_names(self) -> Bool {
-  claim if result { @are_sound_names() }
+fn Parts.check_names_are_sound(self) -> Bool {
+  claim if result { @names_are_sound() }
   claim never panics
 
-  if not @area_bounds.holds_bounds(@areas.size, @places.size) { return false }
-  if not @areas.is_sorted(0, @areas.size) { return false }
+  if not @area_bounds.check_has_bounds(@areas.size, @places.size) { return false }
+  if not @areas.check_ascends(0, @areas.size) { return false }
   for area in 0..@areas.size {
     invariant every done in 0..area { @is_sound_area(done) }
 
     (start, end) = @area_bounds.range(area)
-    if not is_area(@areas.get(area)) or not @has_sound_places(start, end) { return false }
+    if not check_area(@areas.get(area)) or not @check_places(start, end) { return false }
   }
 
-  @zone_histories.size == @places.size and @zone_histories.holds_indexes(@initial_offsets.size)
+  @zone_histories.size == @places.size and @zone_histories.check_has_indexes(@initial_offsets.size)
 }
 
-fn is_area(text: Str) -> Bool {
+// These two check an area's own text and its places, which together settle `is_sound_area`.
+fn check_area(text: Str) -> Bool {
   claim result == (text.size == 0 or text.bytes[text.size - 1] == '/')
 
   text.is_empty() or text.ends_with("/")
 }
 
-fn Parts.has_sound_places(self, start: Int, end: Int) -> Bool {
+fn Parts.check_places(self, start: Int, end: Int) -> Bool {
   require 0 <= start <= end <= @places.size
 
   claim if result { @places.ascends(start, end) }
@@ -125,18 +126,18 @@ fn Parts.has_sound_places(self, start: Int, end: Int) -> Bool {
     if @places.get(row).has('/') { return false }
   }
 
-  @places.is_sorted(start, end)
+  @places.check_ascends(start, end)
 }
 
-spec fn Parts.are_sound_offsets(self) -> Bool {
+spec fn Parts.offsets_are_sound(self) -> Bool {
   @offset_labels.size == @offset_seconds.size
     and @offset_labels.has_indexes(2 * @abbreviations.size)
     and every row in 0..@offset_seconds.size { -(1 << 31) <= @offset_seconds.value(row) < 1 << 31 }
 }
 
-fn Parts.has_sound_offsets(self, table_size: Size) -> Bool {
+fn Parts.check_offsets_are_sound(self, table_size: Size) -> Bool {
   claim if result {
-    @are_sound_offsets() and @offset_seconds.size <= 8 * table_size
+    @offsets_are_sound() and @offset_seconds.size <= 8 * table_size
   }
 
   claim never panics
@@ -149,14 +150,14 @@ fn Parts.has_sound_offsets(self, table_size: Size) -> Bool {
     if i32.of(@offset_seconds.get(row)) is none { return false }
   }
 
-  @offset_labels.holds_indexes(2 * @abbreviations.size)
+  @offset_labels.check_has_indexes(2 * @abbreviations.size)
 }
 
-spec fn Parts.are_sound_histories(self) -> Bool {
-  @are_sound_rows() and every row in 0..@initial_offsets.size { @is_sound_history(row) }
+spec fn Parts.histories_are_sound(self) -> Bool {
+  @rows_are_sound() and every row in 0..@initial_offsets.size { @is_sound_history(row) }
 }
 
-spec fn Parts.are_sound_rows(self) -> Bool {
+spec fn Parts.rows_are_sound(self) -> Bool {
   count = @initial_offsets.size
   @history_bounds.has_bounds(count, @stretches.size)
     and @lowest_offsets.size == count
@@ -179,29 +180,29 @@ spec fn Parts.is_sound_history(self, row: Int) -> Bool {
     and allowed.includes_all(@stretches.changes(first, end))
 }
 
-fn Parts.has_sound_histories(self) -> Bool {
-  proved require @are_sound_offsets()
+fn Parts.check_histories_are_sound(self) -> Bool {
+  proved require @offsets_are_sound()
 
-  claim if result { @are_sound_histories() }
+  claim if result { @histories_are_sound() }
   claim never panics
 
   count = @initial_offsets.size
   offset_count = @offset_seconds.size
-  has_sound_rows = count <= @places.size
-    and @history_bounds.holds_bounds(count, @stretches.size)
+  rows_fit = count <= @places.size
+    and @history_bounds.check_has_bounds(count, @stretches.size)
     and @lowest_offsets.size == count
-    and @lowest_offsets.holds_indexes(offset_count)
+    and @lowest_offsets.check_has_indexes(offset_count)
     and @highest_offsets.size == count
-    and @highest_offsets.holds_indexes(offset_count)
+    and @highest_offsets.check_has_indexes(offset_count)
 
-  if not has_sound_rows { return false }
+  if not rows_fit { return false }
   for row in 0..count {
     invariant every done in 0..row { @is_sound_history(done) }
 
     (first, end) = @history_bounds.range(row)
     allowed = @allowed(@seconds(@lowest_offsets.get(row)), @seconds(@highest_offsets.get(row)))
-    if not allowed.has(@initial_offsets.get(row)) { return false }
-    if not @stretches.is_sound(first, end, allowed) { return false }
+    if not allowed.check_includes(@initial_offsets.get(row)) { return false }
+    if not @stretches.check_are_sound(first, end, allowed) { return false }
   }
 
   true

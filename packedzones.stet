@@ -50,7 +50,7 @@ type Parts {
 
 // One zone of a table. Find it once, and keep it for any number of queries.
 pub type Zone { parts: read Parts, timeline: Timeline, lowest_seconds: i32, highest_seconds: i32 }
-  claim @parts.are_sound_offsets()
+  claim @parts.offsets_are_sound()
   claim @parts.stretches.has_timeline(@timeline)
   claim @parts.allowed(@lowest_seconds, @highest_seconds).includes(@timeline.initial)
   claim @parts.allowed(@lowest_seconds, @highest_seconds).includes_all(@changes())
@@ -228,7 +228,7 @@ fn Parts.history(self, row: Int) -> Zone {
 }
 
 fn Parts.offset(self, number: Int) -> Offset {
-  proved require @are_sound_offsets(), 0 <= number < @offset_seconds.size
+  proved require @offsets_are_sound(), 0 <= number < @offset_seconds.size
 
   claim @has_offset(number, result)
   claim never panics

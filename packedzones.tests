@@ -153,17 +153,17 @@ test "a table with a name that couldn't be found is refused" {
 test "the builder's own check notices a table of any other history" {
   var builder = Builder.new()
   builder.add("Test/Zone", cet, changes_at([1, 2, 3]))
-  expect builder.reads_back(packed(cet, changes_at([1, 2, 3])))
+  expect builder.check_is_in(packed(cet, changes_at([1, 2, 3])))
   wrong: List<Int> = each([1, 2], [2, 3], [1, 2, 4], [0, 1, 2, 3], [1, 2, 3, 4])
-  expect not builder.reads_back(packed(cet, changes_at(wrong)))
-  expect not builder.reads_back(packed(cest, changes_at([1, 2, 3])))
-  expect not builder.reads_back(Builder.new().build()) and not builder.reads_back([])
+  expect not builder.check_is_in(packed(cet, changes_at(wrong)))
+  expect not builder.check_is_in(packed(cest, changes_at([1, 2, 3])))
+  expect not builder.check_is_in(Builder.new().build()) and not builder.check_is_in([])
 }
 
 test "the builder's own check notices a name whose capitals differ" {
   var builder = Builder.new()
   builder.add("test/zone", cet, [])
-  expect not builder.reads_back(packed(cet, []))
+  expect not builder.check_is_in(packed(cet, []))
 }
 
 test "the builder's own check notices an offset that differs, and a zone that wasn't added" {
@@ -174,11 +174,11 @@ test "the builder's own check notices an offset that differs, and a zone that wa
     Offset { ..cest, is_dst: false },
     Offset { ..cest, abbreviation: "EET" },
   )
-  expect not builder.reads_back(packed(cet, [Change { at: 1, offset }]))
+  expect not builder.check_is_in(packed(cet, [Change { at: 1, offset }]))
 
   var larger = copy builder
   larger.add("Other", cet, [])
-  expect not builder.reads_back(larger.build())
+  expect not builder.check_is_in(larger.build())
 }
 
 // Tables outlive the program that built them, so a change to these bytes needs a new signature.
@@ -235,7 +235,7 @@ fn with_future(times: [Int], future: Str) -> Builder {
 test "the builder's own check notices a future that differs, or that's joined on wrongly" {
   (july, year) = (1_814_400_000, 365 * 86_400)
   builder = with_future([july], european)
-  expect builder.reads_back(builder.write())
+  expect builder.check_is_in(builder.write())
   wrong = each(
     with_future([july], ""),
     with_future([july], "CET-1CEST,M3.4.0,M10.5.0/3"),  // This is the same until 2030.
@@ -243,5 +243,5 @@ test "the builder's own check notices a future that differs, or that's joined on
     with_future([july, july + 1], european),
     with_future([july, july + year], european),
   )
-  expect not builder.reads_back(wrong.build()) and not wrong.reads_back(builder.build())
+  expect not builder.check_is_in(wrong.build()) and not wrong.check_is_in(builder.build())
 }

@@ -2,14 +2,14 @@
 part of packedzones
 
 // Whether the table has the builder's offsets and zones, and no other zone.
-fn Builder.reads_back(self, bytes: [u8]) -> Bool {
+fn Builder.check_is_in(self, bytes: [u8]) -> Bool {
   claim if result { Table.open(bytes) returns table and @is_in(table) }
 
   table = Table.open(bytes) catch _ { return false }
   table.parts.places.size == @zone_histories.size
-    and @has_every_name(table)
-    and @has_same_offsets(table.parts)
-    and @has_same_zones(table)
+    and @check_has_names_of(table)
+    and @check_offsets_are_in(table.parts)
+    and @check_zones_are_in(table)
 }
 
 spec fn Builder.is_in(self, table: Table) -> Bool {
@@ -42,15 +42,15 @@ spec fn Builder.zone_is_in(self, table: Table, name: Str, row: Int) -> Bool {
 }
 
 // Whether each name that the table lists was added.
-fn Builder.has_every_name(self, table: Table) -> Bool {
+fn Builder.check_has_names_of(self, table: Table) -> Bool {
   claim if result { @has_names_of(table.parts) }
 
   table.names().all(name => @zone_histories.has(name))
 }
 
 // Whether each offset's number means the same in the table as it does here.
-fn Builder.has_same_offsets(self, parts: Parts) -> Bool {
-  proved require parts.are_sound_offsets()
+fn Builder.check_offsets_are_in(self, parts: Parts) -> Bool {
+  proved require parts.offsets_are_sound()
 
   claim if result { @offsets_are_in(parts) }
 
@@ -68,14 +68,14 @@ fn Builder.has_same_offsets(self, parts: Parts) -> Bool {
   true
 }
 
-fn Builder.has_same_zones(self, table: Table) -> Bool {
+fn Builder.check_zones_are_in(self, table: Table) -> Bool {
   claim if result { @zones_are_in(table) }
 
   histories = @histories.keys()
   for name, row in @zone_histories {
     if table.find(name) is none { return false }  // `zone` would accept other capitals.
     zone = table.zone(name) else return false
-    if not zone.has_history(histories[row]) { return false }
+    if not zone.check_stores(histories[row]) { return false }
   }
 
   true
@@ -93,7 +93,7 @@ spec fn Zone.starts_with(self, marks: [Mark]) -> Bool {
 
 // Whether the zone has exactly these changes, and none before, between or after them. A lookup
 // gives the first change after a time, so it's enough to ask at the start of each period.
-fn Zone.has_history(self, history: History) -> Bool {
+fn Zone.check_stores(self, history: History) -> Bool {
   claim if result { @stores(history) }
 
   var time = earliest_change - 1, offset = history.initial
@@ -113,7 +113,7 @@ fn Zone.has_history(self, history: History) -> Bool {
   // A tail has too many changes to ask about. They have to come next, and be the zone's last.
   last.offset == offset
     and last.end == tail.turns.at(tail.start)
-    and @parts.stretches.ends_with(@timeline, tail)
+    and @parts.stretches.check_ends_with(@timeline, tail)
 }
 
 proof fn gives_back(builder: Builder, table: Table, name: Str, initial: Offset, changes: [Change]) {

@@ -38,9 +38,9 @@ pub fn Schedule.read(future: Str) -> Schedule fails InvalidFuture {
   southern = Turns { first: daylight.end, second: daylight.start }
   if northern.meet() {
     :fixed(daylight.offset)
-  } else if northern.alternate() {
+  } else if northern.check_are_ordered() {
     :seasonal(Seasons { turns: northern, first: daylight.offset, second: rule.standard })
-  } else if southern.alternate() {
+  } else if southern.check_are_ordered() {
     :seasonal(Seasons { turns: southern, first: rule.standard, second: daylight.offset })
   } else {
     fail :not_alternating

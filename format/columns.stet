@@ -131,7 +131,7 @@ pub spec fn Column.has_indexes(self, count: Int) -> Bool {
   every row in 0..@size { 0 <= @value(row) < count }
 }
 
-pub fn Column.holds_indexes(self, count: Int) -> Bool {
+pub fn Column.check_has_indexes(self, count: Int) -> Bool {
   claim result == @has_indexes(count)
   claim never panics
 
@@ -150,7 +150,7 @@ pub spec fn Column.has_bounds(self, count: Int, total: Int) -> Bool {
     and every row in 0..count { 0 <= @value(row) <= @value(row + 1) <= total }
 }
 
-pub fn Column.holds_bounds(self, count: Size, total: Int) -> Bool {
+pub fn Column.check_has_bounds(self, count: Size, total: Int) -> Bool {
   claim result == @has_bounds(count, total)
   claim never panics
 

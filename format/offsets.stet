@@ -13,7 +13,7 @@ pub spec fn Allowed.includes_all(self, changes: [Entry]) -> Bool {
   every change in changes { @includes(change.offset) }
 }
 
-pub fn Allowed.has(self, offset: Int) -> Bool {
+pub fn Allowed.check_includes(self, offset: Int) -> Bool {
   claim result == @includes(offset)
   claim never panics
 

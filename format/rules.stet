@@ -7,7 +7,7 @@ import ./columns { Column, Value }
 import ./listing { Entry, count_until, is_ordered, is_period_at }
 import ./offsets { Allowed }
 import ./period { Period }
-import ./tail { Tail }
+import ./tail { Tail, ends_with }
 import ./turns { Turn }
 import ./yearly { Year, Yearly, cycle_years, max_drift, mean_year }
 
@@ -104,13 +104,13 @@ pub fn Rules.checked_end(self, run: Run, start: Value, offset: Int, allowed: All
   for row in run.row..run.row + run.per_year {
     invariant every done in run.row..row { allowed.includes(@offsets.value(done)) }
 
-    if not allowed.has(@offsets.get(row)) { return none }
+    if not allowed.check_includes(@offsets.get(row)) { return none }
   }
 
   // Changes are in order for good if the first year's are too far apart to drift past each other,
   // or else if they're in order for one cycle of the calendar.
-  is_spread_out = @has_gaps(run, start, 1, 2 * max_drift)
-  if not is_spread_out and not @has_gaps(run, start, cycle_years, 0) { return none }
+  is_spread_out = @check_are_apart(run, start, 1, 2 * max_drift)
+  if not is_spread_out and not @check_are_apart(run, start, cycle_years, 0) { return none }
 
   end = try @change_time(run, start, run.count - 1)
   prove every index in 1..run.count { changes[index - 1].at < changes[index].at } by {
@@ -133,7 +133,7 @@ spec fn Rules.are_apart(self, run: Run, start: Value, years: Int, gap: Int) -> B
   }
 }
 
-fn Rules.has_gaps(self, run: Run, start: Value, years: Int, gap: Size) -> Bool {
+fn Rules.check_are_apart(self, run: Run, start: Value, years: Int, gap: Size) -> Bool {
   proved require run.per_year >= 1, 0 <= run.row <= @times.size - run.per_year
   proved require 1 <= years <= cycle_years, @change(run, start, 0).at == start
 
@@ -178,16 +178,16 @@ pub fn Rules.last_change(self, run: Run, start: Value) -> (Int, Int) {
 }
 
 // Whether a checked run's last changes are a tail's. Its clauses settle that for every year.
-pub fn Rules.ends_with(self, run: Run, start: Value, tail: Tail) -> Bool {
+pub fn Rules.check_ends_with(self, run: Run, start: Value, tail: Tail) -> Bool {
   proved require @can_read(run, start)
 
-  claim if result { tail.is_end_of(@changes(run, start)) }
+  claim if result { ends_with(@changes(run, start), tail) }
 
   first = Turn.of(tail.end - run.count) else return false
   year = yearly.year_near(start)
   if run.per_year != 2 or first > tail.start { return false }
-  if not @is_turn(run.row, year, tail, first) { return false }
-  if not @is_turn(run.row + 1, year, tail, first + 1) { return false }
+  if not @matches_turn(run.row, year, tail, first) { return false }
+  if not @matches_turn(run.row + 1, year, tail, first + 1) { return false }
   prove every index, change in @changes(run, start) { change == tail.change(first + index) } by {
     makes_turn(self, run, start, tail, first, index)
   }
@@ -196,7 +196,7 @@ pub fn Rules.ends_with(self, run: Run, start: Value, tail: Tail) -> Bool {
 }
 
 // Whether a clause, from some year on, is the same as every other turn from `turn` on.
-fn Rules.is_turn(self, row: Int, year: Year, tail: Tail, turn: Turn) -> Bool {
+fn Rules.matches_turn(self, row: Int, year: Year, tail: Tail, turn: Turn) -> Bool {
   require 0 <= row < @times.size
 
   (stored, wanted) = (Yearly.from_code(@times.get(row)), tail.turns.yearly(turn))

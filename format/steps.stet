@@ -115,7 +115,7 @@ pub spec fn State.can_step(self, bytes: [u8]) -> Bool {
 }
 
 // Whether the bytes hold a step here that `after_step` can take without overflow.
-pub fn Cursor.can_step(self, bytes: [u8]) -> Bool {
+pub fn Cursor.check_can_step(self, bytes: [u8]) -> Bool {
   claim result == @state().can_step(bytes)
   claim never panics
 

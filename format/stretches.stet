@@ -11,7 +11,7 @@ import ./offsets { Allowed }
 import ./period { Period, forever }
 import ./rules { Clause, Rules, Run }
 import ./steps { Cursor, State }
-import ./tail { Tail }
+import ./tail { Tail, ends_with }
 import ./yearly
 
 // A body is stored as one number. Its low bits are how many steps or clauses it has, which also
@@ -176,7 +176,7 @@ pub fn put(edit out: List<u8>, rows: [Stretch], clauses: [Clause], step_bytes: [
 }
 
 // Finds the stretches that start at `at`, and moves `at` past them. A history has to pass
-// `is_sound` before it's queried.
+// `check_are_sound` before it's queried.
 pub fn read(bytes: [u8], edit at: Int) -> Stretches? {
   from bytes
 
@@ -209,7 +209,7 @@ fn read_step_bytes(bytes: [u8], edit at: Int) -> [u8]? {
 
 // Whether the stretches first..end can be read, have only allowed offsets, and give changes that
 // are in order and in range.
-pub fn Stretches.is_sound(self, first: Int, end: Int, allowed: Allowed) -> Bool {
+pub fn Stretches.check_are_sound(self, first: Int, end: Int, allowed: Allowed) -> Bool {
   require 0 <= first <= end <= @size
 
   claim if result {
@@ -244,7 +244,7 @@ fn Stretches.checked_end(self, row: Int, allowed: Allowed) -> Int? {
   claim never panics
 
   start = try Value.of(@starts.get(row))
-  if not allowed.has(@offsets.get(row)) { return none }
+  if not allowed.check_includes(@offsets.get(row)) { return none }
   match @body(row) {
     :listed(list) => @checked_list_end(row, list, allowed)
     :run(run) => @rules.checked_end(run, start, @offsets.get(row), allowed)
@@ -272,11 +272,11 @@ fn Stretches.checked_list_end(self, row: Int, list: Listed, allowed: Allowed) ->
     invariant every done in 1..count + 1 { changes[done - 1].at < changes[done].at }
     invariant every done in 0..count + 1 { allowed.includes(changes[done].offset) }
 
-    if not cursor.can_step(@step_bytes) { return none }
+    if not cursor.check_can_step(@step_bytes) { return none }
     next = cursor.after_step(@step_bytes)
     if next.position > @step_bytes.size - steps.reach { return none }
     if next.time <= cursor.time or Value.of(next.time) is none { return none }
-    if not allowed.has(next.offset) { return none }
+    if not allowed.check_includes(next.offset) { return none }
     cursor = next
   }
 
@@ -347,15 +347,15 @@ fn Stretches.last_change(self, row: Int) -> (Int, Int) {
 }
 
 // Whether a timeline's last changes are a tail's.
-pub fn Stretches.ends_with(self, timeline: Timeline, tail: Tail) -> Bool {
+pub fn Stretches.check_ends_with(self, timeline: Timeline, tail: Tail) -> Bool {
   proved require @has_timeline(timeline)
 
-  claim if result { tail.is_end_of(@changes(timeline.first, timeline.end)) }
+  claim if result { ends_with(@changes(timeline.first, timeline.end), tail) }
 
   row = timeline.end - 1
   row >= timeline.first
     and @body(row) is :run(run)
-    and @rules.ends_with(run, @starts.get(row), tail)
+    and @rules.check_ends_with(run, @starts.get(row), tail)
 }
 
 // Returns the period that holds a time.

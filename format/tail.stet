@@ -29,6 +29,6 @@ pub spec fn Tail.change(self, number: Int) -> Entry {
 }
 
 // Whether a list's last changes are the tail's.
-pub spec fn Tail.is_end_of(self, changes: [Entry]) -> Bool {
-  @size() <= changes.size and changes[changes.size - @size()..] == @changes()
+pub spec fn ends_with(changes: [Entry], tail: Tail) -> Bool {
+  tail.size() <= changes.size and changes[changes.size - tail.size()..] == tail.changes()
 }

@@ -67,7 +67,7 @@ pub spec fn Texts.ascends(self, start: Int, end: Int) -> Bool {
 }
 
 // Whether each text of start..end comes after the one before it.
-pub fn Texts.is_sorted(self, start: Int, end: Int) -> Bool {
+pub fn Texts.check_ascends(self, start: Int, end: Int) -> Bool {
   require 0 <= start <= end <= @size
 
   claim result == @ascends(start, end)

@@ -27,7 +27,7 @@ pub spec fn Turns.are_ordered(self) -> Bool {
 }
 
 // Whether each turn comes before the next, in every year.
-pub fn Turns.alternate(self) -> Bool {
+pub fn Turns.check_are_ordered(self) -> Bool {
   claim result == @are_ordered()
 
   for turn in 0..2 * cycle_years {

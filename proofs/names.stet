@@ -3,7 +3,7 @@ part of packedzones
 
 // A slash matches only a slash, so a name that matches a stored one splits where that does.
 proof fn splits_as_stored(parts: Parts, area: Int, row: Int, listed: Str, name: Str) {
-  require parts.are_sound_names(), 0 <= area < parts.areas.size
+  require parts.names_are_sound(), 0 <= area < parts.areas.size
   require parts.spells(area, row, listed), listed.equals_no_case_ascii(name)
 
   claim parts.matches(area, row, name)
@@ -13,7 +13,7 @@ proof fn splits_as_stored(parts: Parts, area: Int, row: Int, listed: Str, name: 
 
 // The areas and their places are sorted, so the two binary searches can't miss a stored name.
 proof fn searches_find(parts: Parts, area: Int, row: Int, name: Str) {
-  require parts.are_sound_names(), 0 <= area < parts.areas.size, parts.spells(area, row, name)
+  require parts.names_are_sound(), 0 <= area < parts.areas.size, parts.spells(area, row, name)
 
   spec start = parts.area_bounds.value(area)
   spec end = parts.area_bounds.value(area + 1)
@@ -34,7 +34,7 @@ proof fn searches_find(parts: Parts, area: Int, row: Int, name: Str) {
 
 // Parts that match are, together, a listed name that matches.
 proof fn joins_as_listed(parts: Parts, area: Int, row: Int, name: Str) {
-  require parts.are_sound_names(), 0 <= area < parts.areas.size, parts.matches(area, row, name)
+  require parts.names_are_sound(), 0 <= area < parts.areas.size, parts.matches(area, row, name)
 
   claim parts.is_named_no_case(row, name)
 

@@ -102,7 +102,7 @@ proof fn makes_turn(rules: Rules, run: Run, start: Value, tail: Tail, first: Tur
 
   require rules.can_read(run, start), run.per_year == 2
   require 0 <= index < run.count, first + run.count == tail.end
-  require rules.is_turn(run.row + slot, year, tail, first + slot)
+  require rules.matches_turn(run.row + slot, year, tail, first + slot)
 
   claim rules.change(run, start, index) == tail.change(first + index)
 
