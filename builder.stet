@@ -1,9 +1,9 @@
 // Collects zones' histories, and writes the table.
 part of packedzones
 
-// A change can be up to about a billion years from 1970, since a column's numbers have 56 bits.
-pub const earliest_change = -(1 << 55)
-pub const latest_change = (1 << 55) - 1
+// A change can be up to about a billion years from 1970, which is 2^55 seconds.
+pub const earliest_change = limits.earliest_change
+pub const latest_change = limits.latest_change
 
 // The last two have the position of the change in the list that was given.
 pub type InvalidZone = duplicate_name | out_of_range(Int) | out_of_order(Int)

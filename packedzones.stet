@@ -9,6 +9,7 @@ part builder, local_time, names, opening, proofs/local_time, proofs/names, read_
 
 import crc
 import ./format/columns { Column, Value }
+import ./format/limits
 import ./format/listing { Entry }
 import ./format/offsets { Allowed }
 import ./format/period { Period, forever }

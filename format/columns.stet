@@ -8,14 +8,16 @@
 import leb128
 import cursor/low_bits { number_at }
 import ./bits
+import ./limits { earliest_change, latest_change }
 
 // A number that starts anywhere in a byte still ends within a 64-bit load.
 const max_width = 56
 
-pub type Value = Int where -(1 << 55) <= it < 1 << 55
+// The widest numbers that a column has to hold are the times of changes.
+pub type Value = Int where earliest_change <= it <= latest_change
 type Width = Int where 0 <= it <= max_width
 
-pub spec fn is_value(number: Int) -> Bool { -(1 << 55) <= number < 1 << 55 }
+pub spec fn is_value(number: Int) -> Bool { earliest_change <= number <= latest_change }
 
 // The bytes go on past the column's end, so that its last number can be loaded like any other.
 pub type Column { bytes: [u8], pub readonly size: Size, smallest: Value, width: Width, mask: u64 }
@@ -27,7 +29,7 @@ pub type Column { bytes: [u8], pub readonly size: Size, smallest: Value, width: 
 pub spec fn Column.value(self, row: Int) -> Int {
   opaque
 
-  claim -(1 << 55) <= result < 1 << 57
+  claim earliest_change <= result < 1 << 57
 
   @smallest + number_at(@bytes, row * @width, @width)
 }

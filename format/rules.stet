@@ -4,6 +4,7 @@
 part proofs/rules
 
 import ./columns { Column, Value }
+import ./limits { earliest_change, latest_change }
 import ./listing { Entry, count_until, is_ordered, is_period_at }
 import ./offsets { Allowed }
 import ./period { Period }
@@ -64,7 +65,7 @@ pub spec fn Rules.is_sound(self, run: Run, start: Value) -> Bool {
   @can_read(run, start)
     and is_ordered(changes)
     and changes[0].at == start
-    and changes[run.count - 1].at < 1 << 55
+    and changes[run.count - 1].at <= latest_change
 }
 
 pub fn put(edit out: List<u8>, clauses: [Clause]) {
@@ -157,7 +158,7 @@ fn Rules.change_time(self, run: Run, start: Value, index: Int) -> Value? {
   spec is_in_calendar = year_of(run, start, index) <= 1 << 31
   spec time = @change(run, start, index).at
 
-  claim (result is not none) == (is_in_calendar and -(1 << 55) <= time < 1 << 55)
+  claim (result is not none) == (is_in_calendar and earliest_change <= time <= latest_change)
   claim if result is some(found) { found == time }
   claim never panics
 
@@ -207,7 +208,7 @@ fn Rules.matches_turn(self, row: Int, year: Year, tail: Tail, turn: Turn) -> Boo
 
 // Returns the period that holds a time, as if the run's last change were the zone's last.
 pub inline fn Rules.period_at(self, run: Run, start: Value, time: Int) -> Period {
-  proved require @is_sound(run, start), start <= time < 1 << 55
+  proved require @is_sound(run, start), start <= time <= latest_change
   spec changes = @changes(run, start)
 
   claim is_period_at(result, 0, changes, time)

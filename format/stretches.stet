@@ -6,6 +6,7 @@ part proofs/stretches
 
 import leb128
 import ./columns { Column, Value, is_value }
+import ./limits { earliest_change, latest_change }
 import ./listing { Entry, count_until, is_ordered, is_period_at }
 import ./offsets { Allowed }
 import ./period { Period, forever }
@@ -27,7 +28,7 @@ pub data Listed { position: Int, size: Int, previous_offset: Int }
 
 // A tail's run has billions of changes, and that count would widen every row of its column. So
 // it's stored as a negative number, which is how many changes short of this year the run stops.
-const end_year = yearly.year_near(1 << 55) + 3
+const end_year = yearly.year_near(latest_change) + 3
 
 pub data Stretch { start: Int, offset: Int, body: Body, is_tail: Bool = false }
 
@@ -126,7 +127,7 @@ spec fn Stretches.is_sound_row(self, row: Int) -> Bool {
   can_read
     and changes.size > 0
     and changes[0] == Entry { at: start, offset: @offsets.value(row) }
-    and changes[changes.size - 1].at < 1 << 55
+    and changes[changes.size - 1].at <= latest_change
     and is_ordered(changes)
 }
 
@@ -144,8 +145,8 @@ pub spec fn Stretches.has_timeline(self, timeline: Timeline) -> Bool {
     else Entry { at: -(1 << 63), offset: timeline.initial }
 
   @are_sound(timeline.first, timeline.end)
-    and last.at < 1 << 55
-    and every change in @changes(timeline.first, timeline.end) { change.at >= -(1 << 55) }
+    and last.at <= latest_change
+    and every change in @changes(timeline.first, timeline.end) { change.at >= earliest_change }
     and timeline.last_change == last.at
     and timeline.last_offset == last.offset
 }
@@ -253,7 +254,7 @@ fn Stretches.checked_end(self, row: Int, allowed: Allowed) -> Int? {
 
 fn Stretches.checked_list_end(self, row: Int, list: Listed, allowed: Allowed) -> Value? {
   proved require 0 <= row < @size, 0 <= list.size <= max_body_size
-  proved require @starts.value(row) < 1 << 55, allowed.includes(@offsets.value(row))
+  proved require @starts.value(row) <= latest_change, allowed.includes(@offsets.value(row))
   spec changes = @listed_changes(row, list)
 
   claim if result is some(end) {
@@ -268,7 +269,7 @@ fn Stretches.checked_list_end(self, row: Int, list: Listed, allowed: Allowed) ->
   var cursor = @cursor(row, list)
   for count in 0..list.size {
     invariant cursor.state() == @state_after(row, list, count)
-      and -(1 << 55) <= cursor.time < 1 << 55
+      and earliest_change <= cursor.time <= latest_change
     invariant every done in 1..count + 1 { changes[done - 1].at < changes[done].at }
     invariant every done in 0..count + 1 { allowed.includes(changes[done].offset) }
 
@@ -386,7 +387,7 @@ pub inline fn Stretches.period_at(self, timeline: Timeline, time: Int) -> Period
 
 // Returns the period that holds a time, as if the stretch's last change were the zone's last.
 inline fn Stretches.row_period_at(self, row: Int, time: Int) -> Period {
-  proved require 0 <= row < @size, @is_sound_row(row), @starts.value(row) <= time < 1 << 55
+  proved require 0 <= row < @size, @is_sound_row(row), @starts.value(row) <= time <= latest_change
 
   claim is_period_at(result, 0, @row_changes(row), time)
   claim never panics

@@ -7,6 +7,8 @@
 
 must not panic
 
+import ./limits { earliest_change, latest_change }
+
 pub const day_seconds = 86_400
 
 // The length of the average Gregorian year, in seconds.
@@ -67,7 +69,7 @@ pub fn Yearly.later_by(self, seconds: Int) -> Yearly {
 
 // Returns the year that a time is in, or the one beside it if the time is near March 1.
 pub inline fn year_near(time: Int) -> Year {
-  require -(1 << 55) <= time <= 1 << 55
+  require earliest_change <= time <= latest_change
 
   (time - march_first(0) * day_seconds).floor_div(mean_year)
 }
@@ -102,7 +104,7 @@ pub inline fn Yearly.from_code(code: Int) -> Yearly {
 // The specs of a sound table can't call `year_near` or `in_year` (see `Parts.are_sound`), so these
 // two define the same numbers for them.
 pub spec fn starting_year(time: Int) -> Year {
-  require -(1 << 55) <= time <= 1 << 55
+  require earliest_change <= time <= latest_change
 
   claim result == year_near(time)
 

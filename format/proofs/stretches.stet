@@ -14,7 +14,7 @@ proof fn spans_rows(stretches: Stretches, first: Int, end: Int) {
 
   spec changes = stretches.changes(first, end)
 
-  claim changes.size > 0 and changes[changes.size - 1].at < 1 << 55
+  claim changes.size > 0 and changes[changes.size - 1].at <= latest_change
   claim changes[0]
     == Entry { at: stretches.starts.value(first), offset: stretches.offsets.value(first) }
 
