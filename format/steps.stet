@@ -115,7 +115,7 @@ pub spec fn State.can_step(self, bytes: [u8]) -> Bool {
 }
 
 // Whether the bytes hold a step here that `after_step` can take without overflow.
-pub fn Cursor.check_can_step(self, bytes: [u8]) -> Bool {
+fn Cursor.check_can_step(self, bytes: [u8]) -> Bool {
   claim result == @state().can_step(bytes)
   claim never panics
 
@@ -123,7 +123,17 @@ pub fn Cursor.check_can_step(self, bytes: [u8]) -> Bool {
   bytes[@position] & 0b11111 != 0b11111
 }
 
-// Returns the state after one more step.
+// Returns the state after one more step, or none unless the bytes hold one here.
+pub inline fn Cursor.checked_step(self, bytes: [u8]) -> Cursor? {
+  claim (result is not none) == @state().can_step(bytes)
+  claim if result is some(next) { next.state() == @state().next(bytes) }
+  claim never panics
+
+  if @check_can_step(bytes) { @after_step(bytes) } else { none }
+}
+
+// The same, for bytes that `open` has checked, so that a query needn't check them again. Nothing
+// enforces that at run time, so tests, whose bytes Stet damages, have to call `checked_step`.
 pub inline fn Cursor.after_step(self, bytes: [u8]) -> Cursor {
   require 0 <= @position <= bytes.size - reach
   proved require @state().can_step(bytes)

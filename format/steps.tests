@@ -12,8 +12,7 @@ fn encoded(gap: Int, offset: Int?) -> List<u8> {
 fn expect_round_trip(gap: Int, offset: Int?) {
   step = encoded(gap, offset)
   bytes = step + List.filled(reach, u8(255))
-  expect start.check_can_step(bytes)
-  expect start.after_step(bytes)
+  expect start.checked_step(bytes)
     == Cursor { time: gap - 5, offset: offset else 2, previous_offset: 1, position: step.size }
 }
 
@@ -39,5 +38,5 @@ test "a step reads back at the edge of each size" {
 
 test "any bytes that pass the check can be read" (noise: [u8; 16], time: Int) {
   cursor = Cursor { ..start, time }
-  if cursor.check_can_step(noise) { expect cursor.after_step(noise).time >= time }
+  if cursor.checked_step(noise) is some(next) { expect next.time >= time }
 }

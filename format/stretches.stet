@@ -273,8 +273,7 @@ fn Stretches.checked_list_end(self, row: Int, list: Listed, allowed: Allowed) ->
     invariant every done in 1..count + 1 { changes[done - 1].at < changes[done].at }
     invariant every done in 0..count + 1 { allowed.includes(changes[done].offset) }
 
-    if not cursor.check_can_step(@step_bytes) { return none }
-    next = cursor.after_step(@step_bytes)
+    next = try cursor.checked_step(@step_bytes)
     if next.position > @step_bytes.size - steps.reach { return none }
     if next.time <= cursor.time or Value.of(next.time) is none { return none }
     if not allowed.check_includes(next.offset) { return none }
