@@ -169,6 +169,8 @@ spec fn Parts.rows_are_sound(self) -> Bool {
 spec fn Parts.is_sound_history(self, row: Int) -> Bool {
   opaque
   (first, end) = (@history_bounds.value(row), @history_bounds.value(row + 1))
+
+  // This is built by hand because the spec can't call `Parts.allowed` (see `Parts.are_sound`).
   allowed = Allowed {
     seconds: @offset_seconds,
     lowest: @offset_seconds.value(@lowest_offsets.value(row)),

@@ -17,6 +17,8 @@ const max_width = 56
 pub type Value = Int where earliest_change <= it <= latest_change
 type Width = Int where 0 <= it <= max_width
 
+// This stands in for `Value.of`, which the specs of a sound table can't call. The reason is at
+// `Parts.are_sound`, in opening.stet.
 pub spec fn is_value(number: Int) -> Bool { earliest_change <= number <= latest_change }
 
 // The bytes go on past the column's end, so that its last number can be loaded like any other.

@@ -46,6 +46,8 @@ spec fn year_of(run: Run, start: Value, index: Int) -> Int {
   yearly.starting_year(start) + index / run.per_year
 }
 
+// The limits are a Year's, written out because this can't call `Year.of` (see `Parts.are_sound` in
+// opening.stet).
 spec fn Rules.clause_time(self, row: Int, year: Int) -> Int {
   opaque
   if -(1 << 31) <= year <= 1 << 31 { yearly.coded_time(@times.value(row), year) } else { 0 }

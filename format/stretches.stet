@@ -70,7 +70,8 @@ spec fn Stretches.row_changes(self, row: Int) -> [Entry] {
   }
 }
 
-// A row's body, as the format defines it.
+// A row's body, as the format defines it. This can't call `decode_body` (see `Parts.are_sound` in
+// opening.stet). The 64 and 32 are FORMAT.md's own, so a slip in `size_bits` can't change both.
 spec fn Stretches.body_of(self, row: Int) -> Body {
   opaque
 
@@ -141,6 +142,7 @@ spec fn Stretches.can_step_through(self, row: Int, list: Listed) -> Bool {
 
 // Whether a timeline is of sound stretches, and has their last change.
 pub spec fn Stretches.has_timeline(self, timeline: Timeline) -> Bool {
+  // -(1 << 63) is `Int.min_value()`, which this can't call (see `Parts.are_sound` in opening.stet).
   last = @changes(timeline.first, timeline.end).last()
     else Entry { at: -(1 << 63), offset: timeline.initial }
 

@@ -101,8 +101,8 @@ pub inline fn Yearly.from_code(code: Int) -> Yearly {
   }
 }
 
-// The specs of a sound table can't call `year_near` or `in_year` (see `Parts.are_sound`), so these
-// two define the same numbers for them.
+// The specs of a sound table can't call `year_near` or `in_year` (see `Parts.are_sound` in
+// opening.stet), so these two define the same numbers for them.
 pub spec fn starting_year(time: Int) -> Year {
   require earliest_change <= time <= latest_change
 

@@ -1,4 +1,8 @@
 // Lemmas that tie a run's changes to its clauses and the calendar.
+//
+// This package's own proofs pass without some of these steps. But a program that imports it proves
+// the lemmas again, and without them its release can be slow or run out of search. So keep each
+// step that has a comment, as `stet prove --prune` does.
 part of rules
 
 // Changes that are in order for a run's first cycle of the calendar are in order for good.
@@ -109,6 +113,7 @@ proof fn makes_turn(rules: Rules, run: Run, start: Value, tail: Tail, first: Tur
   is_clause(rules, run, start, index / 2, slot)
 
   // The turn has the same yearly time as the clause's first turn, and is as many years on.
+  // These two steps are kept for importers.
   prove tail.turns.yearly(first + index) == tail.turns.yearly(first + slot)
   prove (first + index).floor_div(2) == (first + slot).floor_div(2) + index / 2
 }
