@@ -32,7 +32,6 @@ pub proof fn ignores_capitals(table: Table, listed: Text, name: Str) {
 
   // The name finds something, which can only be the listed one's zone.
   finds_just_stored_names(table, name)
-  prove table.parts.has_name_no_case(name)
 
   finds_a_stored_name(table, name)
   prove every other: Text {

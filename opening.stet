@@ -121,8 +121,6 @@ fn Parts.check_places(self, start: Int, end: Int) -> Bool {
   claim never panics
 
   for row in start..end {
-    invariant every done in start..row { not @places.value(done).has('/') }
-
     if @places.get(row).has('/') { return false }
   }
 
@@ -199,8 +197,6 @@ fn Parts.check_histories_are_sound(self) -> Bool {
 
   if not rows_fit { return false }
   for row in 0..count {
-    invariant every done in 0..row { @is_sound_history(done) }
-
     (first, end) = @history_bounds.range(row)
     allowed = @allowed(@seconds(@lowest_offsets.get(row)), @seconds(@highest_offsets.get(row)))
     if not allowed.check_includes(@initial_offsets.get(row)) { return false }

@@ -121,8 +121,9 @@ proof fn gives_back(builder: Builder, table: Table, name: Str, initial: Offset, 
 
   claim table.zone(name) is some(zone) and zone.is_exactly(initial, changes)
 
+  row = builder.zone_histories[name]
+
   // This names the zone's row for the sake of a program that imports the package, which proves the
   // lemma again. Keep it even if the package's own proofs pass without it.
-  row = builder.zone_histories[name]
   prove builder.zone_is_in(table, name, row)
 }

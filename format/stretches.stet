@@ -321,7 +321,6 @@ pub fn Stretches.timeline(self, first: Int, end: Int, initial: Int) -> Timeline 
     return Timeline { first, end, initial, last_change: Int.min_value(), last_offset: initial }
   }
 
-  proof spans_rows(self, first, end)
   (last_change, last_offset) = @last_change(end - 1)
   Timeline { first, end, initial, last_change, last_offset }
 }

@@ -24,7 +24,7 @@ proof fn searches_find(parts: Parts, area: Int, row: Int, name: Str) {
   // Its parts are stored just as they're asked for.
   splits_as_stored(parts, area, row, name, name)
   prove parts.areas.value(area) == split_name(name).0.bytes
-  prove parts.places.value(row) == split_name(name).1.bytes
+  prove parts.places.value(row) == split_name(name).1.bytes  // So the second search finds it.
 
   // No other row has the same text.
   prove parts.is_sound_area(area)

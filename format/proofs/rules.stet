@@ -1,8 +1,8 @@
 // Lemmas that tie a run's changes to its clauses and the calendar.
 //
-// This package's own proofs pass without some of these steps. But a program that imports it proves
-// the lemmas again, and without them its release can be slow or run out of search. So keep each
-// step that has a comment, as `stet prove --prune` does.
+// This package's own proofs pass without the steps that are marked "for importers". But a program
+// that imports it proves these lemmas again, and without them its release can be slow or run out of
+// search. `stet prove --prune` keeps only a step that has a comment of its own, so each has one.
 part of rules
 
 // Changes that are in order for a run's first cycle of the calendar are in order for good.
@@ -28,6 +28,8 @@ proof fn stays_apart(rules: Rules, run: Run, start: Value, index: Int) {
 
   // Each of the two has drifted by at most half of the gap that they had in the first year.
   (years, slot) = ((index - 1) / run.per_year, (index - 1) % run.per_year)
+
+  // For importers.
   prove rules.change(run, start, slot).at + 2 * max_drift < rules.change(run, start, slot + 1).at
   drifts_little(rules, run, start, 0, years, slot)
   if slot + 1 < run.per_year {
@@ -47,12 +49,12 @@ proof fn drifts_little(rules: Rules, run: Run, start: Value, early: Int, late: I
 
   claim -max_drift <= gap - (late - early) * mean_year <= max_drift
 
-  // Both are the same yearly time, whose drift is bounded in each direction.
+  // For importers: both are the same yearly time, whose drift is bounded in each direction.
   is_clause(rules, run, start, early, slot)
   is_clause(rules, run, start, late, slot)
   (time, first) = (Yearly.from_code(rules.times.value(run.row + slot)), yearly.year_near(start))
-  yearly.drift_is_bounded(time, first + early, first + late)
-  yearly.drift_is_bounded(time, first + late, first + early)
+  yearly.drift_is_bounded(time, first + early, first + late)  // For importers.
+  yearly.drift_is_bounded(time, first + late, first + early)  // For importers.
 }
 
 proof fn repeats_each_cycle(rules: Rules, run: Run, start: Value, index: Int) {
@@ -95,8 +97,9 @@ proof fn skips_no_change(rules: Rules, run: Run, start: Value, time: Int, years:
 
   claim change.at <= time and change.offset == rules.offsets.value(run.row)
 
-  // That change is the run's first clause again, which can't have drifted past the time.
   first = yearly.year_near(start)
+
+  // For importers: that change is the first clause again, which can't have drifted past the time.
   yearly.drift_is_bounded(Yearly.from_code(rules.times.value(run.row)), first, first + years)
 }
 
@@ -112,8 +115,9 @@ proof fn makes_turn(rules: Rules, run: Run, start: Value, tail: Tail, first: Tur
 
   is_clause(rules, run, start, index / 2, slot)
 
-  // The turn has the same yearly time as the clause's first turn, and is as many years on.
-  // These two steps are kept for importers.
+  // For importers: the turn has the same yearly time as the clause's first turn.
   prove tail.turns.yearly(first + index) == tail.turns.yearly(first + slot)
+
+  // For importers: it's as many years on.
   prove (first + index).floor_div(2) == (first + slot).floor_div(2) + index / 2
 }

@@ -63,7 +63,6 @@ proof fn finds_period(
 
   (before, part, after) =
     (stretches.changes(first, row), stretches.row_changes(row), stretches.changes(row + 1, end))
-  prove stretches.is_sound_row(row)
   surrounds(stretches, first, row, end)
   if row + 1 < end { spans_rows(stretches, row + 1, end) }
   listing.counts_within(before, part, after, time)
